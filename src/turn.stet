@@ -43,13 +43,13 @@ pub fn Turn.degrees(self) -> Text { @decimal(360, 3) }
 // Writes the angle in both ways, as in "1/8 turn (45 deg)".
 pub fn Turn.describe(self) -> Text { "{self} turn ({@degrees()} deg)" }
 
-Turn is Shown {
+pub Turn is Shown {
   fn text(self) -> Text {
     if @numerator == 0 { "0" } else { "{@numerator}/{@denominator}" }
   }
 }
 
-Turn is FromText {
+pub Turn is FromText {
   misfit = "must be less than a turn, in degrees (22.5) or as a fraction of a turn (1/16)"
 
   fn read(text: Str) -> Turn? {

@@ -1,0 +1,91 @@
+// A hub and a rim: the symmetry that they share, and the angle of a spoke between them.
+//
+// Holes are numbered from 0 in the forward direction, each flange on its own. Angles are counted in
+// ticks, which are fine enough to keep every angle of a balanced pattern whole.
+import ./turn { Turn }
+
+// This is far beyond any real wheel, and keeps a slip of the finger from filling memory.
+const max_holes = 1000
+
+pub type HubHoles = Int
+  where 2 <= it <= max_holes and it % 2 == 0, "must be an even number from 2 to 1000"
+
+pub type RimHoles = Int where 1 <= it <= max_holes, "must be from 1 to 1000"
+pub type Hole = Int where 0 <= it < max_holes
+
+pub type Flange = left | right
+pub data Spoke { flange: Flange, hub_hole: Hole, rim_hole: Hole }
+
+// `offset` is how far the right flange's first hole is ahead of the left's.
+pub data Wheel { hub_holes: HubHoles, rim_holes: RimHoles, offset: Turn }
+
+pub fn Wheel.flange_holes(self) -> Int { @hub_holes / 2 }
+
+pub fn Wheel.ticks_per_turn(self) -> Int { @hub_holes * @rim_holes }
+
+// The size of an angle, whichever way it leans.
+pub fn Wheel.turn(self, ticks: Int) -> Turn { Turn(ticks.abs(), @ticks_per_turn()) }
+
+// The most sectors that the wheel can be cut into, so that all have the same holes.
+pub fn Wheel.symmetry(self) -> Int { @flange_holes().gcd(@rim_holes) }
+
+// Lists how many times a pattern might repeat, from the most down to 2. The smaller counts matter,
+// since the smallest sector may have too few holes for a forward and a backward spoke.
+pub fn Wheel.repeat_counts(self) -> List<Int> {
+  symmetry = @symmetry()
+  var counts = List<Int>()
+  for count in reverse 2..=symmetry {
+    if symmetry % count == 0 { counts.push(count) }
+  }
+
+  counts
+}
+
+// The angles that one flange offers are all two of these steps apart. They can only come in
+// opposite pairs if each is a whole number of steps.
+fn Wheel.step_ticks(self) -> Int { @symmetry() }
+
+// Both flanges can be balanced only if the offset is a multiple of this.
+pub fn Wheel.offset_step(self) -> Turn { @turn(@step_ticks()) }
+
+// A wheel with its hub turned to one position in the rim. `left` and `right` are how many ticks
+// each flange's first hole is ahead of the rim's.
+pub type Mounting { pub readonly wheel: Wheel, pub readonly left: Int, pub readonly right: Int }
+  // The flanges are exactly the given offset apart.
+  claim (@right - @left) * @wheel.offset.denominator
+    == @wheel.offset.numerator * @wheel.ticks_per_turn()
+
+// Lists the hub's positions at which both flanges offer angles in opposite pairs. Any other such
+// position is one of these with the holes renumbered. There are none if the offset is between
+// steps.
+pub fn Wheel.mountings(self) -> List<Mounting> {
+  claim every mounting in result { mounting.wheel == self }
+
+  if @ticks_per_turn() % @offset.denominator != 0 { return [] }
+  offset = @offset.numerator * (@ticks_per_turn() / @offset.denominator)
+  step = @step_ticks()
+  if offset % step != 0 { return [] }
+
+  [
+    Mounting { wheel: self, left: 0, right: offset },
+    Mounting { wheel: self, left: step, right: step + offset },
+  ]
+}
+
+fn Mounting.first_hole(self, flange: Flange) -> Int {
+  match flange {
+    :left => @left
+    :right => @right
+  }
+}
+
+// How many ticks the spoke's rim hole is ahead of its hub hole, the short way around. It's positive
+// for a spoke that leans forward, and negative for one that leans backward.
+pub fn Mounting.angle(self, spoke: Spoke) -> Int {
+  // A turn has hub holes * rim holes ticks, so each part's spacing comes from the other's count.
+  rim_end = spoke.rim_hole * @wheel.hub_holes
+  hub_end = @first_hole(spoke.flange) + spoke.hub_hole * 2 * @wheel.rim_holes
+  whole = @wheel.ticks_per_turn()
+  ahead = (rim_end - hub_end).floor_mod(whole)
+  if 2 * ahead > whole { ahead - whole } else { ahead }
+}

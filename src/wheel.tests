@@ -1,0 +1,31 @@
+fn usual(hub_holes: HubHoles, rim_holes: RimHoles) -> Wheel {
+  Wheel { hub_holes, rim_holes, offset: Turn(1, hub_holes) }
+}
+
+test "a pattern may repeat by any divisor that a flange shares with the rim" {
+  expect usual(36, 24).repeat_counts() == [6, 3, 2]
+  expect usual(36, 32).repeat_counts() == [2]
+  expect usual(36, 27).repeat_counts() == [9, 3]
+  expect usual(18, 32).repeat_counts().is_empty()
+  expect usual(2, 1).repeat_counts().is_empty()
+}
+
+test "a three-cross spoke on 36 holes is at 60 degrees" {
+  wheel = usual(36, 36)
+  mounting = wheel.mountings()[0]
+  sixth = wheel.ticks_per_turn() / 6
+  expect mounting.angle(Spoke { flange: :left, hub_hole: 0, rim_hole: 6 }) == sixth
+  expect mounting.angle(Spoke { flange: :left, hub_hole: 1, rim_hole: 32 }) == -sixth
+  expect mounting.angle(Spoke { flange: :right, hub_hole: 17, rim_hole: 5 }) == sixth
+  expect wheel.turn(-sixth) == Turn(1, 6)
+}
+
+test "an offset between steps has no mounting" {
+  expect usual(36, 24).offset_step() == Turn(1, 144)
+  expect Wheel { ..usual(36, 24), offset: Turn(each(0..8), 144) }.mountings().size == 2
+  expect Wheel { ..usual(36, 24), offset: Turn(1, each(288, 50)) }.mountings().is_empty()
+}
+
+test "the usual offset can always be mounted" (hub_holes: HubHoles, rim_holes: RimHoles) {
+  expect usual(hub_holes, rim_holes).mountings().size == 2
+}
