@@ -41,6 +41,21 @@ pub fn Wheel.repeat_counts(self) -> List<Int> {
   counts
 }
 
+pub fn Wheel.has_holes_for(self, spoke: Spoke) -> Bool {
+  spoke.hub_hole < @flange_holes() and spoke.rim_hole < @rim_holes
+}
+
+// Where the spoke lands if the wheel is turned forward by one of `repeats` equal sectors.
+pub fn Wheel.next_sector(self, spoke: Spoke, repeats: Int) -> Spoke {
+  require repeats > 0
+
+  Spoke {
+    flange: spoke.flange,
+    hub_hole: (spoke.hub_hole + @flange_holes() / repeats) % @flange_holes(),
+    rim_hole: (spoke.rim_hole + @rim_holes / repeats) % @rim_holes,
+  }
+}
+
 // The angles that one flange offers are all two of these steps apart. They can only come in
 // opposite pairs if each is a whole number of steps.
 fn Wheel.step_ticks(self) -> Int { @symmetry() }
@@ -50,7 +65,7 @@ pub fn Wheel.offset_step(self) -> Turn { @turn(@step_ticks()) }
 
 // A wheel with its hub turned to one position in the rim. `left` and `right` are how many ticks
 // each flange's first hole is ahead of the rim's.
-pub type Mounting { pub readonly wheel: Wheel, pub readonly left: Int, pub readonly right: Int }
+pub type Mounting { pub readonly wheel: Wheel, pub readonly left: u32, pub readonly right: u32 }
   // The flanges are exactly the given offset apart.
   claim (@right - @left) * @wheel.offset.denominator
     == @wheel.offset.numerator * @wheel.ticks_per_turn()
@@ -67,8 +82,8 @@ pub fn Wheel.mountings(self) -> List<Mounting> {
   if offset % step != 0 { return [] }
 
   [
-    Mounting { wheel: self, left: 0, right: offset },
-    Mounting { wheel: self, left: step, right: step + offset },
+    Mounting { wheel: self, left: 0, right: u32(offset) },
+    Mounting { wheel: self, left: u32(step), right: u32(step + offset) },
   ]
 }
 
@@ -79,13 +94,45 @@ fn Mounting.first_hole(self, flange: Flange) -> Int {
   }
 }
 
-// How many ticks the spoke's rim hole is ahead of its hub hole, the short way around. It's positive
-// for a spoke that leans forward, and negative for one that leans backward.
-pub fn Mounting.angle(self, spoke: Spoke) -> Int {
+// How many ticks the spoke's rim hole is ahead of its hub hole.
+fn Mounting.lead(self, spoke: Spoke) -> Int {
   // A turn has hub holes * rim holes ticks, so each part's spacing comes from the other's count.
   rim_end = spoke.rim_hole * @wheel.hub_holes
   hub_end = @first_hole(spoke.flange) + spoke.hub_hole * 2 * @wheel.rim_holes
+  rim_end - hub_end
+}
+
+// The spoke's lead, taken the short way around. It's positive
+// for a spoke that leans forward, and negative for one that leans backward.
+pub fn Mounting.angle(self, spoke: Spoke) -> Int {
+  claim -@wheel.ticks_per_turn() < 2 * result <= @wheel.ticks_per_turn()
+
   whole = @wheel.ticks_per_turn()
-  ahead = (rim_end - hub_end).floor_mod(whole)
+  ahead = @lead(spoke).floor_mod(whole)
   if 2 * ahead > whole { ahead - whole } else { ahead }
+}
+
+// A repeat is exact: turning a spoke by a sector doesn't change its angle, and so not its length.
+pub proof fn repeats_keep_their_angle(mounting: Mounting, spoke: Spoke, repeats: Int) {
+  require repeats > 0, mounting.wheel.has_holes_for(spoke)
+  require mounting.wheel.flange_holes() % repeats == 0, mounting.wheel.rim_holes % repeats == 0
+  claim mounting.angle(mounting.wheel.next_sector(spoke, repeats)) == mounting.angle(spoke)
+
+  wheel = mounting.wheel
+  next = wheel.next_sector(spoke, repeats)
+  hub_shift = wheel.flange_holes() / repeats
+  rim_shift = wheel.rim_holes / repeats
+  hub_laps = (spoke.hub_hole + hub_shift) / wheel.flange_holes()
+  rim_laps = (spoke.rim_hole + rim_shift) / wheel.rim_holes
+  prove wheel.hub_holes == 2 * hub_shift * repeats and wheel.rim_holes == rim_shift * repeats
+  prove rim_shift * wheel.hub_holes == hub_shift * 2 * wheel.rim_holes
+  prove next.hub_hole == spoke.hub_hole + hub_shift - hub_laps * wheel.flange_holes()
+  prove next.rim_hole == spoke.rim_hole + rim_shift - rim_laps * wheel.rim_holes
+  prove mounting.lead(next) == mounting.lead(spoke) + (hub_laps - rim_laps) * wheel.ticks_per_turn()
+  laps_are_ignored(mounting.lead(spoke), hub_laps - rim_laps, wheel.ticks_per_turn())
+}
+
+proof fn laps_are_ignored(ticks: Int, laps: Int, whole: Int) {
+  require whole > 0
+  claim (ticks + laps * whole).floor_mod(whole) == ticks.floor_mod(whole)
 }
