@@ -1,0 +1,45 @@
+// The best sectors that the search has found so far.
+import ./score { Laced, Score }
+import ./wheel { Flange, Mounting }
+
+// One sector's spokes, and how they're repeated around the wheel.
+pub data Entry { mounting: Mounting, repeats: Int, sector: List<Laced>, score: Score }
+
+// The entries are in order, best first. All have the same number of spokes, since a pattern with
+// fewer is usually just one of these with some left out.
+pub type Shortlist { capacity: Int, pub readonly entries: List<Entry> = [] } where capacity >= 1
+
+pub fn Shortlist.new(capacity: Int) -> Shortlist { Shortlist { capacity } }
+
+// Whether an entry with this score could earn a place. A tie goes to the earlier entry.
+pub fn Shortlist.has_room_for(self, score: Score) -> Bool {
+  worst = @entries.last() else return true
+  score.beats(worst.score) or (score.spokes == worst.score.spokes and @entries.size < @capacity)
+}
+
+// Of the entries that use the same set of spokes, only the best is kept. The others are mostly the
+// same wheel, turned or seen from the other side.
+pub fn Shortlist.offer(edit self, take entry: Entry) {
+  if not @has_room_for(entry.score) { return }
+
+  @entries.retain(kept => kept.score.spokes == entry.score.spokes)
+  spoke_set = entry.spoke_set()
+  if @entries.find_where(kept => kept.spoke_set() == spoke_set) is some(twin) {
+    if not entry.score.beats(@entries[twin].score) { return }
+    @entries.remove(twin)
+  }
+
+  place = @entries.find_where(kept => entry.score.beats(kept.score)) else @entries.size
+  @entries.insert(place, entry)
+  @entries.truncate(@capacity)
+}
+
+// Each flange's angles over the whole wheel, without regard to which flange is which.
+fn Entry.spoke_set(self) -> List<List<Int>> {
+  Flange.all
+    .map(flange => {
+      angles = @sector.filter(laced => laced.spoke.flange == flange).map(laced => laced.angle)
+      angles.flat_map(angle => List.filled(@repeats, angle)).sorted()
+    })
+    .sorted()
+}
