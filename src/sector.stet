@@ -1,0 +1,163 @@
+// One repeating sector while it's being laced, and the moves that keep it within the rules.
+//
+// A sector is the first holes of the rim. Its spokes may come from any hub hole, but hub holes that
+// are a whole number of sectors apart count as one, since the repeats take them all.
+import ./pattern { Limits }
+import ./score { Laced, Score, Slot }
+import ./wheel { Flange, Hole, Mounting, Spoke }
+
+// Leaning spokes are only added in opposite pairs, so each flange is balanced after every move.
+pub type Move = pair(Laced, Laced) | radial(Laced) | skip(Hole)
+
+pub type Sector {
+  pub readonly mounting: Mounting,
+  pub readonly repeats: Int,
+  pub readonly slots: List<Slot>,
+  sides: List<Side>,  // by flange
+}
+
+// What one flange can do in the sector, and has done.
+type Side {
+  by_rim_hole: List<List<Laced>>,
+  by_angle: Map<Int, List<Laced>>,
+  usable_holes: Int,
+  has_radials: Bool,
+  is_taken: List<Bool>,
+  spokes: Int = 0,
+}
+
+pub fn Sector.new(mounting: Mounting, limits: Limits, repeats: Int) -> Sector {
+  Sector {
+    mounting,
+    repeats,
+    slots: List.filled(mounting.wheel.rim_holes / repeats, Slot.open),
+    sides: Flange.all.map(flange => Side(mounting, limits, repeats, flange)),
+  }
+}
+
+fn Side.new(mounting: Mounting, limits: Limits, repeats: Int, flange: Flange) -> Side {
+  rim_holes = mounting.wheel.rim_holes / repeats
+  hub_holes = mounting.wheel.flange_holes() / repeats
+  var by_angle = Map<Int, List<Laced>>()
+  for rim_hole in 0..rim_holes {
+    for hub_hole in 0..mounting.wheel.flange_holes() {
+      spoke = Spoke { flange, hub_hole, rim_hole }
+      angle = mounting.angle(spoke)
+      if limits.allows(mounting, spoke) {
+        by_angle.get_or_insert(angle, []).push(Laced { spoke, angle })
+      }
+    }
+  }
+
+  // Spokes that can never be matched are left out, so that `best_hope` doesn't count on them.
+  var by_rim_hole = List.filled(rim_holes, List<Laced>()), usable = Set<Int>()
+  for angle, choices in by_angle {
+    opposites = by_angle.get(-angle) else continue
+    for choice in choices {
+      if angle == 0 or opposites.any(other => are_apart(choice.spoke, other.spoke, hub_holes)) {
+        by_rim_hole[choice.spoke.rim_hole].push(choice)
+        usable.add(choice.spoke.hub_hole % hub_holes)
+      }
+    }
+  }
+
+  has_radials = by_angle.has(0)
+  is_taken = List.filled(hub_holes, false)
+  Side { by_rim_hole, by_angle, usable_holes: usable.size, has_radials, is_taken }
+}
+
+fn are_apart(a: Spoke, b: Spoke, hub_holes: Int) -> Bool {
+  a.rim_hole != b.rim_hole and a.hub_hole % hub_holes != b.hub_hole % hub_holes
+}
+
+// Lists the ways to decide the first open rim hole.
+pub fn Sector.moves(self) -> List<Move> {
+  hole = @slots.find_where(slot => slot is :open) else return []
+  var moves = List<Move>()
+  for side in @sides {
+    for first in side.by_rim_hole[hole] {
+      if not @fits(first) { continue }
+      if first.angle == 0 {
+        moves.push(:radial(first))
+        continue
+      }
+
+      opposites = side.by_angle.get(-first.angle) else panic("only matched spokes are listed")
+      for second in opposites {
+        if are_apart(first.spoke, second.spoke, side.is_taken.size) and @fits(second) {
+          moves.push(:pair(first, second))
+        }
+      }
+    }
+  }
+
+  moves + [:skip(hole)]
+}
+
+// Both holes have to be free. Spokes with the same angle also have to be added in the rim's order,
+// or a sector would be reached once for each way of pairing them.
+fn Sector.fits(self, choice: Laced) -> Bool {
+  spoke = choice.spoke
+  side = @sides[Int(spoke.flange)]
+  @slots[spoke.rim_hole] is :open
+    and not side.is_taken[spoke.hub_hole % side.is_taken.size]
+    and not @slots[spoke.rim_hole..].any(slot => {
+      slot is :laced(later) and later.angle == choice.angle and later.spoke.flange == spoke.flange
+    })
+}
+
+pub fn Sector.apply(edit self, move: Move) { @set_move(move, is_made: true) }
+pub fn Sector.undo(edit self, move: Move) { @set_move(move, is_made: false) }
+
+fn Sector.set_move(edit self, move: Move, is_made: Bool) {
+  match move {
+    :pair(first, second) => {
+      @set_spoke(first, is_made)
+      @set_spoke(second, is_made)
+    }
+    :radial(only) => @set_spoke(only, is_made)
+    :skip(hole) => @slots[hole] = if is_made { :empty } else { :open }
+  }
+}
+
+fn Sector.set_spoke(edit self, laced: Laced, is_present: Bool) {
+  @slots[laced.spoke.rim_hole] = if is_present { :laced(laced) } else { :open }
+  edit side = @sides[Int(laced.spoke.flange)]
+  side.is_taken[laced.spoke.hub_hole % side.is_taken.size] = is_present
+  side.spokes += if is_present { 1 } else { -1 }
+}
+
+// Whether the sector would be a pattern if its open holes were left empty.
+pub fn Sector.is_pattern(self) -> Bool { 0 < @sides[0].spokes == @sides[1].spokes }
+
+pub fn Sector.spokes(self) -> List<Laced> {
+  @slots.filter_map(slot => if slot is :laced(laced) { laced } else { none })
+}
+
+// The score if the open holes are left empty.
+pub fn Sector.score(self) -> Score {
+  score.measure(@slots.map(slot => if slot is :open { Slot.empty } else { slot }), @repeats)
+}
+
+// A score that no further moves can beat, or none if they can't lead to a pattern.
+pub fn Sector.best_hope(self) -> Score? {
+  var per_flange = min(@room(@sides[0]), @room(@sides[1]))
+  per_flange = min(per_flange, @slots.count(slot => slot is not :empty) / 2)
+  if @sides.any(side => not side.has_radials) { per_flange -= per_flange % 2 }
+  if per_flange == 0 or @sides.any(side => side.spokes > per_flange) { return none }
+
+  so_far = score.measure(@slots, @repeats)
+  spokes = 2 * per_flange
+  even_gap = (@slots.size - spokes).ceil_div(spokes)
+  Score { ..so_far, spokes: spokes * @repeats, longest_gap: max(so_far.longest_gap, even_gap) }
+}
+
+// The most spokes that the flange could end up with.
+fn Sector.room(self, side: Side) -> Int {
+  var room = side.spokes
+  for hole, slot in @slots {
+    if slot is :open and not side.by_rim_hole[hole].is_empty() { room += 1 }
+  }
+
+  min(room, side.usable_holes)
+}

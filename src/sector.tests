@@ -1,0 +1,47 @@
+import ./turn { Turn }
+import ./wheel { Wheel }
+
+// A 36-hole hub in a 36-hole rim, with only three-cross spokes allowed.
+fn three_cross(repeats: Int) -> Sector {
+  wheel = Wheel { hub_holes: 36, rim_holes: 36, offset: Turn(1, 36) }
+  Sector(wheel.mountings()[0], Limits { least: Turn(1, 6), most: Turn(1, 6) }, repeats)
+}
+
+test "a sector with one hole on each flange can't be balanced" {
+  sector = three_cross(18)
+  expect sector.moves() == [:skip(0)]
+  expect sector.best_hope() is none
+}
+
+test "two pairs fill the sector of an ordinary wheel" {
+  var sector = three_cross(9)
+  expect sector.best_hope()?.spokes == 36
+  sector.apply(sector.moves()[0])
+  expect not sector.is_pattern()
+  sector.apply(sector.moves()[0])
+  expect sector.is_pattern() and sector.moves().is_empty()
+  expect sector.spokes().map(laced => laced.spoke.flange) == [:left, :right, :left, :right]
+  expect sector.best_hope() == sector.score()
+}
+
+test "a move can be undone, and never beats an earlier hope" (picks: List<u8>) {
+  wheel = Wheel { hub_holes: 24, rim_holes: 20, offset: Turn(1, 24) }
+  var sector = Sector(wheel.mountings()[0], Limits { least: Turn(0, 1), most: Turn(1, 4) }, 2)
+  var hopes = List<Score?>()
+  for pick in picks {
+    moves = sector.moves()
+    if moves.is_empty() { break }
+
+    move = moves[Int(pick) % moves.size]
+    before = copy sector
+    hopes.push(sector.best_hope())
+    sector.apply(move)
+    sector.undo(move)
+    expect sector == before
+
+    sector.apply(move)
+    if sector.is_pattern() {
+      expect hopes.all(hope => hope is some(best) and not sector.score().beats(best))
+    }
+  }
+}
