@@ -1,6 +1,6 @@
 // The best sectors that the search has found so far.
 import ./score { Laced, Score }
-import ./wheel { Flange, Mounting }
+import ./wheel { Flange, Mounting, Wheel }
 
 // One sector's spokes, and how they're repeated around the wheel.
 pub data Entry { mounting: Mounting, repeats: Int, sector: List<Laced>, score: Score }
@@ -11,6 +11,10 @@ pub type Shortlist { capacity: Int, pub readonly entries: List<Entry> = [] } whe
 
 pub fn Shortlist.new(capacity: Int) -> Shortlist { Shortlist { capacity } }
 
+pub spec fn Shortlist.is_for(self, wheel: Wheel) -> Bool {
+  every entry in @entries { entry.mounting.wheel == wheel }
+}
+
 // Whether an entry with this score could earn a place. A tie goes to the earlier entry.
 pub fn Shortlist.has_room_for(self, score: Score) -> Bool {
   worst = @entries.last() else return true
@@ -20,6 +24,8 @@ pub fn Shortlist.has_room_for(self, score: Score) -> Bool {
 // Of the entries that use the same set of spokes, only the best is kept. The others are mostly the
 // same wheel, turned or seen from the other side.
 pub fn Shortlist.offer(edit self, take entry: Entry) {
+  claim every kept in @entries { kept == old entry or (old @entries).has(kept) }
+
   if not @has_room_for(entry.score) { return }
 
   @entries.retain(kept => kept.score.spokes == entry.score.spokes)

@@ -1,5 +1,5 @@
 import ./turn { Turn }
-import ./wheel { Spoke, Wheel }
+import ./wheel { Spoke }
 
 // `spread` stands in for all of an entry's flaws.
 fn entry(left: [Int], right: [Int], spread: Int, repeats: Int = 2) -> Entry {

@@ -1,0 +1,121 @@
+import ./turn { Turn }
+
+fn usual(hub_holes: Int, rim_holes: Int) -> Wheel {
+  Wheel { hub_holes, rim_holes, offset: Turn(1, hub_holes) }
+}
+
+fn degrees(least: Int, most: Int) -> Limits {
+  Limits { least: Turn(least, 360), most: Turn(most, 360) }
+}
+
+test "matching parts get the ordinary three-cross lacing" {
+  findings = find(usual(36, 36), degrees(60, 60), 3)
+  expect findings.is_complete and findings.best.size == 1
+  expect findings.best[0].pattern.repeats == 9
+  expect findings.best[0].score
+    == Score { spokes: 36, longest_gap: 0, same_flange: 0, same_lean: 0, spread: 0 }
+}
+
+test "the commonest mismatches fill the smaller part" {
+  (hub_holes, rim_holes) = each((36, 24), (24, 36), (36, 32), (32, 24), (48, 36))
+  findings = find(usual(hub_holes, rim_holes), degrees(40, 80), 1)
+  expect findings.is_complete
+  expect findings.best[0].pattern.spokes.size == min(hub_holes, rim_holes)
+}
+
+test "a search that runs out of effort says so, and keeps what it found" {
+  findings = find(usual(36, 32), degrees(40, 80), 3, effort: 2000)
+  expect not findings.is_complete and not findings.best.is_empty()
+}
+
+type SmallHub = Int where 2 <= it <= 12 and it % 2 == 0
+type SmallRim = Int where 1 <= it <= 12
+type Degrees = Int where 0 <= it <= 120
+type Quarters = Int where 0 <= it <= 3
+
+test "finds as many spokes as trying everything does" (
+  hub: SmallHub,
+  rim: SmallRim,
+  offset: Quarters,
+  a: Degrees,
+  b: Degrees,
+) {
+  expect_same_as_model(hub, rim, offset, min(a, b), max(a, b))
+}
+
+test "and does so for every small wheel" {
+  set_time_limit(120s)
+  (least, most) = each((0, 60), (20, 70), (45, 100))
+  expect_same_as_model(each(4, 6, 8, 12, 16), each(4, 6, 8, 9, 12), each(0..4), least, most)
+}
+
+fn expect_same_as_model(hub: Int, rim: Int, offset: Int, least: Int, most: Int) {
+  wheel = Wheel { hub_holes: hub, rim_holes: rim, offset: Turn(offset, 2 * hub) }
+  findings = find(wheel, degrees(least, most), 3)
+  expected = most_spokes(hub / 2, rim, offset, least, most)
+  expect findings.is_complete and findings.best.is_empty() == (expected == 0)
+  expect findings.best.all(
+    found => found.pattern.spokes.size == expected and found.score.spokes == expected
+  )
+}
+
+// A model that shares nothing with the search. It tries every number of repeats, every position of
+// the hub on a finer grid, and every spoke for each rim hole. The offset is in quarters of a
+// flange's spacing, and the limits are in degrees.
+fn most_spokes(flange_holes: Int, rim_holes: Int, offset: Int, least: Int, most: Int) -> Int {
+  whole = 4 * flange_holes * rim_holes
+  var best = 0
+  for repeats in 2..=rim_holes {
+    if flange_holes % repeats != 0 or rim_holes % repeats != 0 { continue }
+
+    for twist in 0..whole / rim_holes {
+      choices = List.filled_by(rim_holes / repeats, rim_hole => {
+        var here = List<ModelSpoke>()
+        for side in 0..2 {
+          for hub_hole in 0..flange_holes {
+            hub_end = twist + (4 * hub_hole + side * offset) * rim_holes
+            angle =
+              (rim_hole * whole / rim_holes - hub_end + whole / 2).floor_mod(whole) - whole / 2
+            if least * whole <= 360 * angle.abs() <= most * whole {
+              here.push(ModelSpoke { side, hub_hole: hub_hole % (flange_holes / repeats), angle })
+            }
+          }
+        }
+
+        here
+      })
+
+      // A spoke whose opposite isn't on offer anywhere is no use, and skipping it saves most of the
+      // time.
+      offered = choices.join([])
+      useful = choices.map(
+        here => here.filter(a => offered.any(b => a.side == b.side and a.angle == -b.angle))
+      )
+      best = max(best, repeats * most_in_sector(useful, []))
+    }
+  }
+
+  best
+}
+
+data ModelSpoke { side: Int, hub_hole: Int, angle: Int }
+
+fn most_in_sector(choices: [List<ModelSpoke>], chosen: [ModelSpoke]) -> Int {
+  here = choices.first() else {
+    is_balanced = [0, 1].all(side => {
+      angles = chosen.filter(spoke => spoke.side == side).map(spoke => spoke.angle)
+      2 * angles.size == chosen.size and angles.sorted() == angles.map(angle => -angle).sorted()
+    })
+
+    return if is_balanced { chosen.size } else { 0 }
+  }
+
+  var best = most_in_sector(choices[1..], chosen)
+  for spoke in here {
+    if not chosen.any(other => other.side == spoke.side and other.hub_hole == spoke.hub_hole) {
+      best = max(best, most_in_sector(choices[1..], chosen + [spoke]))
+    }
+  }
+
+  best
+}
