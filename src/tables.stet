@@ -1,0 +1,101 @@
+// The tables that a mechanic builds one pattern from. Holes are shown counting from 1.
+import unicode
+import ./pattern { Pattern }
+import ./wheel { Flange, Spoke }
+
+// Spokes of one length. The flanges never share a group, since a hub's sides can differ in size.
+pub data Group { flange: Flange, ticks: Int, spokes: List<Spoke> }
+
+// Lists the left flange's groups and then the right's, with the shortest spokes first.
+pub fn groups(pattern: Pattern) -> List<Group> {
+  // A group's spokes are all on its flange and at its angle, and it has every spoke that is.
+  claim every group in result {
+    group.spokes
+      == pattern.spokes.filter(spoke => length_key(pattern, spoke) == (group.flange, group.ticks))
+  }
+
+  var keys = List<(Flange, Int)>()
+  for spoke in pattern.spokes { keys.push_unique(length_key(pattern, spoke)) }
+  keys.sort_by(((flange, ticks)) => (Int(flange), ticks))
+  keys.map(((flange, ticks)) => Group {
+    flange,
+    ticks,
+    spokes: pattern.spokes.filter(spoke => length_key(pattern, spoke) == (flange, ticks)),
+  })
+}
+
+fn length_key(pattern: Pattern, spoke: Spoke) -> (Flange, Int) {
+  (spoke.flange, pattern.mounting.angle(spoke).abs())
+}
+
+// L1, L2 and so on for the left flange, and R1, R2 and so on for the right.
+fn group_name(all: [Group], group: Group) -> Text {
+  number = all.count(other => other.flange == group.flange and other.ticks <= group.ticks)
+  match group.flange {
+    :left => "L{number}"
+    :right => "R{number}"
+  }
+}
+
+pub fn group_table(pattern: Pattern) -> Text {
+  wheel = pattern.mounting.wheel
+  all = groups(pattern)
+  var rows: List<List<Text>> = [
+    ["Group", "Flange", "Spokes", "Turn", "Degrees", "Crosses", "Rim holes"],
+  ]
+  for group in all {
+    angle = wheel.turn(group.ticks)
+    rows.push([
+      group_name(all, group),
+      group.flange.name,
+      "{group.spokes.size}",
+      "{angle}",
+      angle.degrees(),
+      angle.decimal(wheel.flange_holes(), 3),
+      hole_list(group.spokes.map(spoke => spoke.rim_hole)),
+    ])
+  }
+
+  unicode.format_table(rows, [:left, :left, :right, :right, :right, :right, :left])
+}
+
+// Has a row for each hole of the rim.
+pub fn lacing_table(pattern: Pattern) -> Text {
+  wheel = pattern.mounting.wheel
+  all = groups(pattern)
+  var rows = List<List<Text>>()
+  for hole in 0..wheel.rim_holes { rows.push(["{hole + 1}", "empty"]) }
+  for group in all {
+    for spoke in group.spokes {
+      angle = pattern.mounting.angle(spoke)
+      rows[spoke.rim_hole] = [
+        "{spoke.rim_hole + 1}",
+        spoke.flange.name,
+        "{spoke.hub_hole + 1}",
+        lean(angle),
+        "{wheel.turn(angle)}",
+        group_name(all, group),
+      ]
+    }
+  }
+
+  rows.insert(0, ["Rim hole", "Flange", "Hub hole", "Lean", "Turn", "Group"])
+  unicode.format_table(rows, [:right, :left, :right, :left, :right, :left])
+}
+
+fn lean(angle: Int) -> Str {
+  if angle > 0 { "forward" } else if angle < 0 { "backward" } else { "radial" }
+}
+
+pub fn empty_hub_holes(pattern: Pattern, flange: Flange) -> Text {
+  var empty = List<Int>()
+  for hole in 0..pattern.mounting.wheel.flange_holes() {
+    if not pattern.spokes.any(spoke => spoke.flange == flange and spoke.hub_hole == hole) {
+      empty.push(hole)
+    }
+  }
+
+  if empty.is_empty() { "none" } else { hole_list(empty) }
+}
+
+fn hole_list(holes: [Int]) -> Text { holes.map(hole => "{hole + 1}").join(" ") }
