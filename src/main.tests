@@ -9,20 +9,78 @@ fn expect_refusal(arguments: Str, message: Str) {
   expect outcome.stderr.contains(message)
 }
 
-test "prints the shared symmetry" with scenarios {
+fn no_pattern(reason: Str) -> CommandResult {
+  CommandResult { exit_code: 1, stderr: "lace: {reason}\n" }
+}
+
+const hub_36_rim_24: [u8] = embed "../test/expected/hub-36-rim-24.txt"
+
+test "prints a comparison, and each pattern's tables" with scenarios {
   with_tool(() => {
-    expect run_command("--hub 36 --rim 24") == CommandResult { stdout: "Shared symmetry: 6-fold\n" }
+    expect run_command("--hub 36 --rim 24 --offset 10 --min-angle 1/9 --max-angle 80 --patterns 2")
+      == CommandResult { stdout: hub_36_rim_24.utf8_lossy() }
+  })
+}
+
+test "every answer cautions, and none speaks of a test" with scenarios {
+  with_tool(() => {
+    for parts in ["--hub 24 --rim 36", "--hub 32 --rim 32", "--hub 36 --rim 27"] {
+      printed = run_command("{parts} --min-angle 0 --max-angle 90").stdout
+      expect printed.contains("Their strength and their spokes' clearance are\nunknown")
+      expect not ["test", "strong", "safe"].any(word => printed.lower_ascii().contains(word))
+    }
+  })
+}
+
+test "radial flanges and very wide angles get a note" with scenarios {
+  with_tool(() => {
+    radial = run_command("--hub 32 --rim 32 --min-angle 0 --max-angle 0").stdout
+    expect radial.contains("every left spoke is radial")
+      and radial.contains("every right spoke is radial")
+    expect run_command("--hub 32 --rim 32 --min-angle 90 --max-angle 90").stdout
+      .contains("Note: spokes at a quarter turn")
+    expect not run_command("--hub 36 --rim 36 --min-angle 80 --max-angle 80").stdout
+      .contains("Note:")
+  })
+}
+
+test "says why there's no pattern" with scenarios {
+  with_tool(() => {
+    expect run_command("--hub 18 --rim 32 --min-angle 0 --max-angle 90") == no_pattern(
+      "no pattern can repeat, because a flange's hole count (9) and the rim's (32) have no common divisor above 1"
+    )
+    expect run_command("--hub 36 --rim 24 --offset 7 --min-angle 0 --max-angle 90") == no_pattern(
+      "no pattern can balance both flanges, because the offset isn't a multiple of 1/144 turn (2.5 deg)"
+    )
+    expect run_command("--hub 36 --rim 36 --min-angle 56 --max-angle 59.9") == no_pattern(
+      "no pattern has all its spokes from 7/45 turn (56 deg) to 599/3600 turn (59.9 deg)"
+    )
   })
 }
 
 test "a wheel that can't exist is refused" with scenarios {
   with_tool(() => {
-    expect_refusal("--rim 24", "--hub is needed")
-    expect_refusal("--hub 35 --rim 24", "must be an even number from 2 to 1000")
-    expect_refusal("--hub 0 --rim 24", "must be an even number from 2 to 1000")
-    expect_refusal("--hub 36 --rim 0", "must be from 1 to 1000")
-    expect_refusal("--hub 36 --rim 1001", "must be from 1 to 1000")
-    expect_refusal("--hub 36 --rim 24 --offset 20", "less than the one between a flange's holes")
-    expect_refusal("--hub 36 --rim 24 --offset 9mm", "as a fraction of a turn")
+    angles = "--min-angle 40 --max-angle 80"
+    expect_refusal("--rim 24 {angles}", "--hub is needed")
+    expect_refusal("--hub 35 --rim 24 {angles}", "must be an even number from 2 to 1000")
+    expect_refusal("--hub 0 --rim 24 {angles}", "must be an even number from 2 to 1000")
+    expect_refusal("--hub 36 --rim 0 {angles}", "must be from 1 to 1000")
+    expect_refusal("--hub 36 --rim 1001 {angles}", "must be from 1 to 1000")
+    expect_refusal(
+      "--hub 36 --rim 24 --offset 20 {angles}",
+      "less than the one between a flange's holes",
+    )
+    expect_refusal("--hub 36 --rim 24 --offset 9mm {angles}", "as a fraction of a turn")
+  })
+}
+
+test "limits that make no sense are refused" with scenarios {
+  with_tool(() => {
+    parts = "--hub 36 --rim 24"
+    expect_refusal("{parts} --min-angle 40", "--max-angle is needed")
+    expect_refusal("{parts} --min-angle 41 --max-angle 40", "--min-angle is above --max-angle")
+    expect_refusal("{parts} --min-angle 0 --max-angle 1/2", "must be less than half a turn")
+    expect_refusal("{parts} --min-angle -5 --max-angle 40", "as a fraction of a turn")
+    expect_refusal("{parts} --min-angle 0 --max-angle 40 --patterns 0", "must be at least 1")
   })
 }

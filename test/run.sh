@@ -18,10 +18,13 @@ expect_text() {
   grep -qF -- "$2" "$1" || { echo "expected '$2' in $1, but got: $(cat "$1")"; exit 1; }
 }
 
-expect_exit 0 "$PROGRAM" --hub 36 --rim 24
-expect_text out '6-fold'
+expect_exit 0 "$PROGRAM" --hub 36 --rim 24 --min-angle 40 --max-angle 80
+expect_text out 'Pattern 1: 24 spokes'
 
-expect_exit 2 "$PROGRAM" --hub 35 --rim 24
+expect_exit 1 "$PROGRAM" --hub 18 --rim 32 --min-angle 40 --max-angle 80
+expect_text err 'no common divisor'
+
+expect_exit 2 "$PROGRAM" --hub 35 --rim 24 --min-angle 40 --max-angle 80
 expect_text err 'even number'
 
 expect_exit 0 "$PROGRAM" --help

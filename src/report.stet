@@ -1,0 +1,130 @@
+// Words the answer: the patterns that were found, or why there are none.
+import unicode
+import ./pattern { Limits, Pattern }
+import ./search { Findings, Found }
+import ./tables
+import ./wheel { Flange, Wheel }
+
+const caution = """
+  These patterns are geometry only. Their strength and their spokes' clearance are
+  unknown: assess a wheel yourself before anyone rides on it.
+
+  """
+
+const key = """
+  Gap          the most empty rim holes in a row
+  Same flange  spokes that go to the same flange as the one before them on the rim
+  Same lean    spokes that lean the same way as the one before them on their flange
+  Crosses      the cross number to give a spoke calculator, with the hub's hole count
+  ~            rounded (a fraction of a turn is always exact)
+
+  Look at the wheel from its right side, and number all holes clockwise. Start at any
+  rim hole and any left hub hole. Right hub hole 1 is the flange offset clockwise from
+  left hub hole 1. A spoke leans forward if its rim hole is clockwise from its hub hole.
+
+  """
+
+pub fn patterns(wheel: Wheel, limits: Limits, findings: Findings) -> Text {
+  var sections: List<Text> = [question(wheel, limits), caution]
+  if not findings.is_complete {
+    sections.push(
+      "The search was too large to finish, so there may be better patterns than these.\n"
+    )
+  }
+
+  sections.push(comparison(findings.best))
+  sections.push(key)
+  for index, found in findings.best { sections.push(details(index + 1, found.pattern)) }
+  sections.join("\n")
+}
+
+fn question(wheel: Wheel, limits: Limits) -> Text {
+  """
+    Hub:              {wheel.hub_holes} holes, {wheel.flange_holes()} on each flange
+    Rim:              {wheel.rim_holes} holes
+    Flange offset:    {wheel.offset.describe()}
+    Spoke angles:     {limits.least.describe()} to {limits.most.describe()}
+    Shared symmetry:  {wheel.symmetry()}-fold
+
+    """
+}
+
+fn comparison(best: [Found]) -> Text {
+  var rows: List<List<Text>> = [
+    ["Pattern", "Spokes", "Repeats", "Groups", "Gap", "Same flange", "Same lean", "Degrees"],
+  ]
+  for index, Found { pattern, score } in best {
+    rows.push([
+      "{index + 1}",
+      "{pattern.spokes.size}",
+      "{pattern.repeats}",
+      "{tables.groups(pattern).size}",
+      "{score.longest_gap}",
+      "{score.same_flange}",
+      "{score.same_lean}",
+      degree_range(pattern),
+    ])
+  }
+
+  unicode.format_table(rows, [:right, :right, :right, :right, :right, :right, :right, :left])
+}
+
+fn degree_range(pattern: Pattern) -> Text {
+  sizes = pattern.spokes.map(spoke => pattern.mounting.angle(spoke).abs()).sorted()
+  least = pattern.mounting.wheel.turn(sizes[0])
+  most = pattern.mounting.wheel.turn(sizes[sizes.size - 1])
+  if least == most { least.degrees() } else { "{least.degrees()} to {most.degrees()}" }
+}
+
+fn details(number: Int, pattern: Pattern) -> Text {
+  wheel = pattern.mounting.wheel
+  sector = "every {wheel.rim_holes / pattern.repeats} rim holes"
+  var text = """
+    Pattern {number}: {pattern.spokes.size} spokes, repeating {pattern.repeats} times ({sector})
+    {hub_position(pattern)}
+    Empty left hub holes:  {tables.empty_hub_holes(pattern, :left)}
+    Empty right hub holes: {tables.empty_hub_holes(pattern, :right)}
+
+    """
+  for warning in warnings(pattern) { text.add("Note: {warning}\n") }
+  "{text}\n{tables.group_table(pattern)}\n{tables.lacing_table(pattern)}"
+}
+
+fn hub_position(pattern: Pattern) -> Text {
+  twist = pattern.mounting.wheel.turn(pattern.mounting.left)
+  place = if twist.numerator == 0 { "in line with" } else { "{twist.describe()} clockwise from" }
+  "Once laced, left hub hole 1 is {place} rim hole 1."
+}
+
+// Things that the limits allow, but that are easy to overlook.
+fn warnings(pattern: Pattern) -> List<Text> {
+  groups = tables.groups(pattern)
+  var warnings = List<Text>()
+  for flange in Flange.all {
+    if groups.all(group => group.flange != flange or group.ticks == 0) {
+      warnings.push(
+        "every {flange.name} spoke is radial, so that flange can't drive or brake the rim."
+      )
+    }
+  }
+
+  if groups.any(group => 4 * group.ticks >= pattern.mounting.wheel.ticks_per_turn()) {
+    warnings.push("spokes at a quarter turn or more run back over their flange.")
+  }
+
+  warnings
+}
+
+pub fn why_none(wheel: Wheel, limits: Limits, findings: Findings) -> Text {
+  if wheel.repeat_counts().is_empty() {
+    counts = "a flange's hole count ({wheel.flange_holes()}) and the rim's ({wheel.rim_holes})"
+    "no pattern can repeat, because {counts} have no common divisor above 1"
+  } else if wheel.mountings().is_empty() {
+    step = wheel.offset_step().describe()
+    "no pattern can balance both flanges, because the offset isn't a multiple of {step}"
+  } else if not findings.is_complete {
+    "the search was too large to finish, and found no pattern before it stopped"
+  } else {
+    "no pattern has all its spokes from {limits.least.describe()} to {limits.most.describe()}"
+  }
+}
