@@ -21,13 +21,15 @@ data Options {
   rim: RimHoles,  // holes in the rim, without the valve's
   // how far the right flange's holes are clockwise from the left's (default: halfway)
   offset: Turn?,
+  staggered: Bool,             // the rim's holes are drilled toward each flange in turn
   min_angle: SpokeAngle,       // the smallest spoke angle to accept
   max_angle: SpokeAngle,       // the largest spoke angle to accept
   patterns: PatternCount = 3,  // the most patterns to print
 }
   where is_within_spacing(offset, hub),
     "--offset must be an angle, and less than the one between a flange's holes",
-    min_angle.is_at_most(max_angle), "--min-angle is above --max-angle"
+    min_angle.is_at_most(max_angle), "--min-angle is above --max-angle",
+    not staggered or rim % 2 == 0, "a --staggered rim has an even number of holes"
 
 Options is cli.Cli {
   hub as "--hub HOLES",
@@ -45,7 +47,12 @@ fn is_within_spacing(offset: Turn?, hub: HubHoles) -> Bool {
 }
 
 fn Options.wheel(self) -> Wheel {
-  Wheel { hub_holes: @hub, rim_holes: @rim, offset: @offset else Turn(1, @hub) }
+  Wheel {
+    hub_holes: @hub,
+    rim_holes: @rim,
+    offset: @offset else Turn(1, @hub),
+    is_staggered: @staggered,
+  }
 }
 
 fn main() -> u8 {

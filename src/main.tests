@@ -44,6 +44,20 @@ test "radial flanges and very wide angles get a note" with scenarios {
   })
 }
 
+test "a staggered rim keeps each flange to its own holes" with scenarios {
+  with_tool(() => {
+    printed = run_command("--hub 24 --rim 36 --staggered --min-angle 40 --max-angle 80").stdout
+    expect printed.contains("36 holes, staggered (hole 1 has to face left)")
+    expect printed.contains("Pattern 1: 24 spokes")
+    expect run_command("--hub 32 --rim 18 --staggered --min-angle 0 --max-angle 90").stderr
+      .contains("the rim's on each side (9)")
+    expect_refusal(
+      "--hub 36 --rim 27 --staggered --min-angle 0 --max-angle 90",
+      "an even number of holes",
+    )
+  })
+}
+
 test "says why there's no pattern" with scenarios {
   with_tool(() => {
     expect run_command("--hub 18 --rim 32 --min-angle 0 --max-angle 90") == no_pattern(

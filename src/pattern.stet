@@ -29,6 +29,12 @@ pub type Pattern {
   claim every spoke in @spokes {
     2 * spoke.hub_hole < @mounting.wheel.hub_holes and spoke.rim_hole < @mounting.wheel.rim_holes
   }
+  // On a staggered rim, every spoke goes to the flange that its hole is drilled toward.
+  claim if @mounting.wheel.is_staggered {
+    every spoke in @spokes {
+      spoke.rim_hole % 2 == if spoke.flange == :left { 0 } else { 1 }
+    }
+  }
   // No hole takes two spokes.
   claim every spoke in @spokes {
     @spokes.count(other => other.rim_hole == spoke.rim_hole) == 1
@@ -60,6 +66,7 @@ spec fn count_at(mounting: Mounting, spokes: [Spoke], flange: Flange, angle: Int
 
 pub type Fault =
   | no_such_hole
+  | wrong_side
   | shared_hole
   | not_repeating
   | unbalanced
@@ -81,6 +88,7 @@ pub fn Pattern.new(
   }
 
   if not spokes.all(spoke => mounting.wheel.has_holes_for(spoke)) { fail Fault.no_such_hole }
+  if not spokes.all(spoke => mounting.wheel.is_drilled_for(spoke)) { fail Fault.wrong_side }
   if not spokes.all(spoke => has_own_holes(spoke, spokes)) { fail Fault.shared_hole }
   if not is_repeating(mounting.wheel, repeats, spokes) { fail Fault.not_repeating }
   if not spokes.all(spoke => is_matched(mounting, spoke, spokes)) { fail Fault.unbalanced }

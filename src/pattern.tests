@@ -55,3 +55,10 @@ test "both flanges take the same number of spokes" {
   expect judge(left_side()) fails :unequal_flanges
   expect judge(left_side() + [right(0, 1), right(2, 5)]) fails :unequal_flanges
 }
+
+test "a staggered rim's holes only take spokes from their own side" {
+  wheel = Wheel { hub_holes: 8, rim_holes: 8, offset: Turn(1, 8), is_staggered: true }
+  limits = Limits { least: Turn(0, 1), most: Turn(1, 4) }
+  expect Pattern(wheel.mountings()[0], limits, 2, one_cross()) succeeds
+  expect Pattern(wheel.mountings()[0], limits, 2, [each(left(0, 1), right(0, 2))]) fails :wrong_side
+}

@@ -18,9 +18,9 @@ const key = """
   Crosses      the cross number to give a spoke calculator, with the hub's hole count
   ~            rounded (a fraction of a turn is always exact)
 
-  Look at the wheel from its right side, and number all holes clockwise. Start at any
-  rim hole and any left hub hole. Right hub hole 1 is the flange offset clockwise from
-  left hub hole 1. A spoke leans forward if its rim hole is clockwise from its hub hole.
+  Look at the wheel from its right side, and number all holes clockwise. Any left hub
+  hole can be hole 1, and right hub hole 1 is the flange offset clockwise from it.
+  A spoke leans forward if its rim hole is clockwise from its hub hole.
 
   """
 
@@ -39,9 +39,15 @@ pub fn patterns(wheel: Wheel, limits: Limits, findings: Findings) -> Text {
 }
 
 fn question(wheel: Wheel, limits: Limits) -> Text {
+  drilling = if wheel.is_staggered {
+    "staggered (hole 1 has to face left)"
+  } else {
+    "centre-drilled (if they face left and right, use --staggered)"
+  }
+
   """
     Hub:              {wheel.hub_holes} holes, {wheel.flange_holes()} on each flange
-    Rim:              {wheel.rim_holes} holes
+    Rim:              {wheel.rim_holes} holes, {drilling}
     Flange offset:    {wheel.offset.describe()}
     Spoke angles:     {limits.least.describe()} to {limits.most.describe()}
     Shared symmetry:  {wheel.symmetry()}-fold
@@ -117,7 +123,13 @@ fn warnings(pattern: Pattern) -> List<Text> {
 
 pub fn why_none(wheel: Wheel, limits: Limits, findings: Findings) -> Text {
   if wheel.repeat_counts().is_empty() {
-    counts = "a flange's hole count ({wheel.flange_holes()}) and the rim's ({wheel.rim_holes})"
+    rim = if wheel.is_staggered {
+      "the rim's on each side ({wheel.rim_holes / 2})"
+    } else {
+      "the rim's ({wheel.rim_holes})"
+    }
+
+    counts = "a flange's hole count ({wheel.flange_holes()}) and {rim}"
     "no pattern can repeat, because {counts} have no common divisor above 1"
   } else if wheel.mountings().is_empty() {
     step = wheel.offset_step().describe()

@@ -50,9 +50,10 @@ test "and does so for every small wheel" {
 }
 
 fn expect_same_as_model(hub: Int, rim: Int, offset: Int, least: Int, most: Int) {
-  wheel = Wheel { hub_holes: hub, rim_holes: rim, offset: Turn(offset, 2 * hub) }
+  is_staggered = rim % 2 == 0 and each(false, true)
+  wheel = Wheel { hub_holes: hub, rim_holes: rim, offset: Turn(offset, 2 * hub), is_staggered }
   findings = find(wheel, degrees(least, most), 3)
-  expected = most_spokes(hub / 2, rim, offset, least, most)
+  expected = most_spokes(hub / 2, rim, is_staggered, offset, least, most)
   expect findings.is_complete and findings.best.is_empty() == (expected == 0)
   expect findings.best.all(
     found => found.pattern.spokes.size == expected and found.score.spokes == expected
@@ -62,16 +63,26 @@ fn expect_same_as_model(hub: Int, rim: Int, offset: Int, least: Int, most: Int) 
 // A model that shares nothing with the search. It tries every number of repeats, every position of
 // the hub on a finer grid, and every spoke for each rim hole. The offset is in quarters of a
 // flange's spacing, and the limits are in degrees.
-fn most_spokes(flange_holes: Int, rim_holes: Int, offset: Int, least: Int, most: Int) -> Int {
+fn most_spokes(
+  flange_holes: Int,
+  rim_holes: Int,
+  is_staggered: Bool,
+  offset: Int,
+  least: Int,
+  most: Int,
+) -> Int {
   whole = 4 * flange_holes * rim_holes
   var best = 0
   for repeats in 2..=rim_holes {
     if flange_holes % repeats != 0 or rim_holes % repeats != 0 { continue }
+    if is_staggered and rim_holes / repeats % 2 != 0 { continue }
 
-    for twist in 0..whole / rim_holes {
+    for twist in 0..2 * whole / rim_holes {
       choices = List.filled_by(rim_holes / repeats, rim_hole => {
         var here = List<ModelSpoke>()
         for side in 0..2 {
+          if is_staggered and rim_hole % 2 != side { continue }
+
           for hub_hole in 0..flange_holes {
             hub_end = twist + (4 * hub_hole + side * offset) * rim_holes
             angle =

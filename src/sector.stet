@@ -43,7 +43,7 @@ fn Side.new(mounting: Mounting, limits: Limits, repeats: Int, flange: Flange) ->
     for hub_hole in 0..mounting.wheel.flange_holes() {
       spoke = Spoke { flange, hub_hole, rim_hole }
       angle = mounting.angle(spoke)
-      if limits.allows(mounting, spoke) {
+      if mounting.wheel.is_drilled_for(spoke) and limits.allows(mounting, spoke) {
         by_angle.get_or_insert(angle, []).push(Laced { spoke, angle })
       }
     }

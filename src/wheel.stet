@@ -16,8 +16,14 @@ pub type Hole = Int where 0 <= it < max_holes
 pub type Flange = left | right
 pub data Spoke { flange: Flange, hub_hole: Hole, rim_hole: Hole }
 
-// `offset` is how far the right flange's first hole is ahead of the left's.
-pub data Wheel { hub_holes: HubHoles, rim_holes: RimHoles, offset: Turn }
+// `offset` is how far the right flange's first hole is ahead of the left's. A staggered rim's holes
+// are drilled toward each flange in turn, starting with the left.
+pub data Wheel {
+  hub_holes: HubHoles,
+  rim_holes: RimHoles,
+  offset: Turn,
+  is_staggered: Bool = false,
+} where not is_staggered or rim_holes % 2 == 0
 
 pub fn Wheel.flange_holes(self) -> Int { @hub_holes / 2 }
 
@@ -27,7 +33,12 @@ pub fn Wheel.ticks_per_turn(self) -> Int { @hub_holes * @rim_holes }
 pub fn Wheel.turn(self, ticks: Int) -> Turn { Turn(ticks.abs(), @ticks_per_turn()) }
 
 // The most sectors that the wheel can be cut into, so that all have the same holes.
-pub fn Wheel.symmetry(self) -> Int { @flange_holes().gcd(@rim_holes) }
+pub fn Wheel.symmetry(self) -> Int { @flange_holes().gcd(@rim_holes / @rim_stride()) }
+
+// How many holes apart the rim holes that one flange can use are.
+fn Wheel.rim_stride(self) -> Int {
+  if @is_staggered { 2 } else { 1 }
+}
 
 // Lists how many times a pattern might repeat, from the most down to 2. The smaller counts matter,
 // since the smallest sector may have too few holes for a forward and a backward spoke.
@@ -45,6 +56,10 @@ pub fn Wheel.has_holes_for(self, spoke: Spoke) -> Bool {
   spoke.hub_hole < @flange_holes() and spoke.rim_hole < @rim_holes
 }
 
+pub fn Wheel.is_drilled_for(self, spoke: Spoke) -> Bool {
+  not @is_staggered or (spoke.rim_hole % 2 == 0) == (spoke.flange == :left)
+}
+
 // Where the spoke lands if the wheel is turned forward by one of `repeats` equal sectors.
 pub fn Wheel.next_sector(self, spoke: Spoke, repeats: Int) -> Spoke {
   require repeats > 0
@@ -58,7 +73,7 @@ pub fn Wheel.next_sector(self, spoke: Spoke, repeats: Int) -> Spoke {
 
 // The angles that one flange offers are all two of these steps apart. They can only come in
 // opposite pairs if each is a whole number of steps.
-fn Wheel.step_ticks(self) -> Int { @symmetry() }
+fn Wheel.step_ticks(self) -> Int { @symmetry() * @rim_stride() }
 
 // Both flanges can be balanced only if the offset is a multiple of this.
 pub fn Wheel.offset_step(self) -> Turn { @turn(@step_ticks()) }

@@ -29,3 +29,9 @@ test "an offset between steps has no mounting" {
 test "the usual offset can always be mounted" (hub_holes: HubHoles, rim_holes: RimHoles) {
   expect usual(hub_holes, rim_holes).mountings().size == 2
 }
+
+test "a staggered rim shares only each side's symmetry" {
+  wheel = Wheel { ..usual(32, 24), is_staggered: true }
+  expect usual(32, 24).repeat_counts() == [8, 4, 2] and wheel.repeat_counts() == [4, 2]
+  expect wheel.offset_step() == Turn(1, 96)
+}

@@ -1,5 +1,5 @@
 Hub:              36 holes, 18 on each flange
-Rim:              24 holes
+Rim:              24 holes, centre-drilled (if they face left and right, use --staggered)
 Flange offset:    1/36 turn (10 deg)
 Spoke angles:     1/9 turn (40 deg) to 2/9 turn (80 deg)
 Shared symmetry:  6-fold
@@ -17,9 +17,9 @@ Same lean    spokes that lean the same way as the one before them on their flang
 Crosses      the cross number to give a spoke calculator, with the hub's hole count
 ~            rounded (a fraction of a turn is always exact)
 
-Look at the wheel from its right side, and number all holes clockwise. Start at any
-rim hole and any left hub hole. Right hub hole 1 is the flange offset clockwise from
-left hub hole 1. A spoke leans forward if its rim hole is clockwise from its hub hole.
+Look at the wheel from its right side, and number all holes clockwise. Any left hub
+hole can be hole 1, and right hub hole 1 is the flange offset clockwise from it.
+A spoke leans forward if its rim hole is clockwise from its hub hole.
 
 Pattern 1: 24 spokes, repeating 3 times (every 8 rim holes)
 Once laced, left hub hole 1 is in line with rim hole 1.
