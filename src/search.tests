@@ -28,6 +28,12 @@ test "a search that runs out of effort says so, and keeps what it found" {
   expect not findings.is_complete and not findings.best.is_empty()
 }
 
+// Only one flange has a radial spoke here, so each takes 4 pairs in a sector of 19 rim holes.
+test "effort isn't spent below a lone radial spoke, or a hole whose partner was skipped" {
+  findings = find(usual(40, 38), degrees(0, 179), 1, effort: 20_000)
+  expect findings.best[0].pattern.spokes.size == 32
+}
+
 type SmallHub = Int where 2 <= it <= 12 and it % 2 == 0
 type SmallRim = Int where 1 <= it <= 12
 type Degrees = Int where 0 <= it <= 120

@@ -21,7 +21,7 @@ type Side {
   by_rim_hole: List<List<Laced>>,
   by_angle: Map<Int, List<Laced>>,
   usable_holes: Int,
-  has_radials: Bool,
+  radials: List<Laced>,
   is_taken: List<Bool>,
   spokes: Int = 0,
 }
@@ -61,9 +61,13 @@ fn Side.new(mounting: Mounting, limits: Limits, repeats: Int, flange: Flange) ->
     }
   }
 
-  has_radials = by_angle.has(0)
+  radials = by_angle.get(0) else []
   is_taken = List.filled(hub_holes, false)
-  Side { by_rim_hole, by_angle, usable_holes: usable.size, has_radials, is_taken }
+  Side { by_rim_hole, by_angle, usable_holes: usable.size, radials, is_taken }
+}
+
+fn Side.opposites(self, choice: Laced) -> [Laced] {
+  @by_angle.get(-choice.angle) else panic("only matched spokes are listed")
 }
 
 fn are_apart(a: Spoke, b: Spoke, hub_holes: Int) -> Bool {
@@ -82,8 +86,7 @@ pub fn Sector.moves(self) -> List<Move> {
         continue
       }
 
-      opposites = side.by_angle.get(-first.angle) else panic("only matched spokes are listed")
-      for second in opposites {
+      for second in side.opposites(first) {
         if are_apart(first.spoke, second.spoke, side.is_taken.size) and @fits(second) {
           moves.push(:pair(first, second))
         }
@@ -98,12 +101,14 @@ pub fn Sector.moves(self) -> List<Move> {
 // or a sector would be reached once for each way of pairing them.
 fn Sector.fits(self, choice: Laced) -> Bool {
   spoke = choice.spoke
-  side = @sides[Int(spoke.flange)]
-  @slots[spoke.rim_hole] is :open
-    and not side.is_taken[spoke.hub_hole % side.is_taken.size]
-    and not @slots[spoke.rim_hole..].any(slot => {
-      slot is :laced(later) and later.angle == choice.angle and later.spoke.flange == spoke.flange
-    })
+  @has_free_holes(spoke) and not @slots[spoke.rim_hole..].any(slot => {
+    slot is :laced(later) and later.angle == choice.angle and later.spoke.flange == spoke.flange
+  })
+}
+
+fn Sector.has_free_holes(self, spoke: Spoke) -> Bool {
+  is_taken = @sides[Int(spoke.flange)].is_taken
+  @slots[spoke.rim_hole] is :open and not is_taken[spoke.hub_hole % is_taken.size]
 }
 
 pub fn Sector.apply(edit self, move: Move) { @set_move(move, is_made: true) }
@@ -141,10 +146,9 @@ pub fn Sector.score(self) -> Score {
 
 // A score that no further moves can beat, or none if they can't lead to a pattern.
 pub fn Sector.best_hope(self) -> Score? {
-  var per_flange = min(@room(@sides[0]), @room(@sides[1]))
-  per_flange = min(per_flange, @slots.count(slot => slot is not :empty) / 2)
-  if @sides.any(side => not side.has_radials) { per_flange -= per_flange % 2 }
-  if per_flange == 0 or @sides.any(side => side.spokes > per_flange) { return none }
+  var per_flange = @room_per_flange()
+  if not @can_both_reach(per_flange) { per_flange -= 1 }
+  if per_flange <= 0 or not @can_both_reach(per_flange) { return none }
 
   so_far = score.measure(@slots, @repeats)
   spokes = 2 * per_flange
@@ -152,12 +156,34 @@ pub fn Sector.best_hope(self) -> Score? {
   Score { ..so_far, spokes: spokes * @repeats, longest_gap: max(so_far.longest_gap, even_gap) }
 }
 
-// The most spokes that the flange could end up with.
-fn Sector.room(self, side: Side) -> Int {
-  var room = side.spokes
+// Spokes come in pairs, so a flange can only gain an odd number if it can still take a radial one.
+fn Sector.can_both_reach(self, per_flange: Int) -> Bool {
+  @sides.all(side => {
+    needed = per_flange - side.spokes
+    needed >= 0 and (needed % 2 == 0 or side.radials.any(radial => @fits(radial)))
+  })
+}
+
+// The most spokes that each flange could end up with, going by the holes that can still be used.
+fn Sector.room_per_flange(self) -> Int {
+  var left = @sides[0].spokes, right = @sides[1].spokes, both = left + right
   for hole, slot in @slots {
-    if slot is :open and not side.by_rim_hole[hole].is_empty() { room += 1 }
+    if slot is not :open { continue }
+
+    suits_left = @can_use(@sides[0], hole)
+    suits_right = @can_use(@sides[1], hole)
+    if suits_left { left += 1 }
+    if suits_right { right += 1 }
+    if suits_left or suits_right { both += 1 }
   }
 
-  min(room, side.usable_holes)
+  min(min(min(left, @sides[0].usable_holes), min(right, @sides[1].usable_holes)), both / 2)
+}
+
+// Whether the flange has a spoke for this rim hole that still fits, and can still be matched.
+fn Sector.can_use(self, side: Side, hole: Int) -> Bool {
+  side.by_rim_hole[hole].any(choice => {
+    @has_free_holes(choice.spoke)
+      and side.opposites(choice).any(other => @has_free_holes(other.spoke))
+  })
 }
