@@ -26,10 +26,13 @@ const key = """
 
 pub fn patterns(wheel: Wheel, limits: Limits, findings: Findings) -> Text {
   var sections: List<Text> = [question(wheel, limits), caution]
-  if not findings.is_complete {
-    sections.push(
-      "The search was too large to finish, so there may be better patterns than these.\n"
+  match findings.missed {
+    :nothing => {}
+    :more_even => sections.push(
+      "No pattern has more spokes, but the search stopped early and may have missed a more even one.\n"
     )
+    :more_spokes =>
+      sections.push("The search stopped early, and may have missed a pattern with more spokes.\n")
   }
 
   sections.push(comparison(findings.best))
@@ -134,8 +137,8 @@ pub fn why_none(wheel: Wheel, limits: Limits, findings: Findings) -> Text {
   } else if wheel.mountings().is_empty() {
     step = wheel.offset_step().describe()
     "no pattern can balance both flanges, because the offset isn't a multiple of {step}"
-  } else if not findings.is_complete {
-    "the search was too large to finish, and found no pattern before it stopped"
+  } else if findings.missed == :more_spokes {
+    "the search stopped early, before it had found a pattern"
   } else {
     "no pattern has all its spokes from {limits.least.describe()} to {limits.most.describe()}"
   }

@@ -11,17 +11,40 @@ const usual_effort = 100_000_000
 
 pub data Found { pattern: Pattern, score: Score }
 
-// If the search isn't complete, it ran out of effort, and there may be better patterns.
-pub data Findings { best: List<Found>, is_complete: Bool }
+// What the search may have missed, from least to most.
+pub type Missed = nothing | more_even | more_spokes
+
+pub data Findings { best: List<Found>, missed: Missed }
+
+// Evenness gets only the first tenth of the effort, and the rest is kept for finding more spokes.
+type Effort { allowed: Int, spent: Int = 0 }
+
+fn Effort.missed(self) -> Missed {
+  if @spent >= @allowed {
+    :more_spokes
+  } else if @spent >= @allowed / 10 {
+    :more_even
+  } else {
+    :nothing
+  }
+}
+
+fn is_worth_trying(hope: Score, shortlist: Shortlist, effort: Effort) -> Bool {
+  match effort.missed() {
+    :nothing => shortlist.has_room_for(hope)
+    :more_even => hope.spokes > shortlist.most_spokes()
+    :more_spokes => false
+  }
+}
 
 // Returns up to `wanted` patterns, best first.
-pub fn find(wheel: Wheel, limits: Limits, wanted: Int, effort: Int = usual_effort) -> Findings {
+pub fn find(wheel: Wheel, limits: Limits, wanted: Int, allowed: Int = usual_effort) -> Findings {
   // The patterns are for the wheel and the limits that were asked about.
   claim every found in result.best {
     found.pattern.mounting.wheel == wheel and found.pattern.limits == limits
   }
 
-  var shortlist = Shortlist(wanted), is_complete = true
+  var shortlist = Shortlist(wanted), missed = Missed.nothing
 
   // The smallest sectors come first, so that a tie goes to the pattern that repeats more often.
   for repeats in wheel.repeat_counts() {
@@ -30,8 +53,10 @@ pub fn find(wheel: Wheel, limits: Limits, wanted: Int, effort: Int = usual_effor
     for mounting in wheel.mountings() {
       invariant shortlist.is_for(wheel)
 
-      var sector = Sector(mounting, limits, repeats), effort_left = effort
-      if not explore(edit sector, edit shortlist, edit effort_left) { is_complete = false }
+      var sector = Sector(mounting, limits, repeats), effort = Effort { allowed }
+      hope = sector.best_hope() else continue
+      explore(edit sector, hope, edit shortlist, edit effort)
+      if Int(effort.missed()) > Int(missed) { missed = effort.missed() }
     }
   }
 
@@ -44,21 +69,20 @@ pub fn find(wheel: Wheel, limits: Limits, wanted: Int, effort: Int = usual_effor
     best.push(Found { pattern, score: entry.score })
   }
 
-  Findings { best, is_complete }
+  Findings { best, missed }
 }
 
 // Offers every way to finish the sector that could earn a place, and leaves the sector as it was.
-// Returns false if it ran out of effort.
-fn explore(edit sector: Sector, edit shortlist: Shortlist, edit effort_left: Int) -> Bool {
+fn explore(edit sector: Sector, best_hope: Score, edit shortlist: Shortlist, edit effort: Effort) {
   claim sector.mounting == old sector.mounting
   claim if (old shortlist).is_for(sector.mounting.wheel) { shortlist.is_for(sector.mounting.wheel) }
 
   var promising = List<(Move, Score)>()
   for move in sector.moves() {
-    if effort_left <= 0 { return false }
-    effort_left -= sector.slots.size
+    if not is_worth_trying(best_hope, shortlist, effort) { return }
+    effort.spent += sector.slots.size
     sector.apply(move)
-    if sector.best_hope() is some(hope) and shortlist.has_room_for(hope) {
+    if sector.best_hope() is some(hope) and is_worth_trying(hope, shortlist, effort) {
       promising.push((move, hope))
     }
 
@@ -73,25 +97,21 @@ fn explore(edit sector: Sector, edit shortlist: Shortlist, edit effort_left: Int
       shortlist.is_for(sector.mounting.wheel)
     }
 
-    if not shortlist.has_room_for(hope) { break }
+    if not is_worth_trying(hope, shortlist, effort) { break }
 
     sector.apply(move)
-    if move is not :skip(_) and sector.is_pattern() { shortlist.offer(entry_for(sector)) }
-    is_complete = explore(edit sector, edit shortlist, edit effort_left)
-    sector.undo(move)
-    if not is_complete { return false }
-  }
+    if move is not :skip(_) and sector.is_pattern() {
+      effort.spent += shortlist.entries.size
+      shortlist.offer(entry_for(sector))
+    }
 
-  true
+    explore(edit sector, hope, edit shortlist, edit effort)
+    sector.undo(move)
+  }
 }
 
 fn entry_for(sector: Sector) -> Entry {
-  Entry {
-    mounting: sector.mounting,
-    repeats: sector.repeats,
-    sector: sector.spokes(),
-    score: sector.score(),
-  }
+  Entry(sector.mounting, sector.repeats, sector.spokes(), sector.score())
 }
 
 // Repeats the sector's spokes, which keeps them in the rim's order.

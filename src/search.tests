@@ -10,7 +10,7 @@ fn degrees(least: Int, most: Int) -> Limits {
 
 test "matching parts get the ordinary three-cross lacing" {
   findings = find(usual(36, 36), degrees(60, 60), 3)
-  expect findings.is_complete and findings.best.size == 1
+  expect findings.missed == :nothing and findings.best.size == 1
   expect findings.best[0].pattern.repeats == 9
   expect findings.best[0].score
     == Score { spokes: 36, longest_gap: 0, same_flange: 0, same_lean: 0, spread: 0 }
@@ -19,18 +19,23 @@ test "matching parts get the ordinary three-cross lacing" {
 test "the commonest mismatches fill the smaller part" {
   (hub_holes, rim_holes) = each((36, 24), (24, 36), (36, 32), (32, 24), (48, 36))
   findings = find(usual(hub_holes, rim_holes), degrees(40, 80), 1)
-  expect findings.is_complete
+  expect findings.missed == :nothing
   expect findings.best[0].pattern.spokes.size == min(hub_holes, rim_holes)
 }
 
 test "a search that runs out of effort says so, and keeps what it found" {
-  findings = find(usual(36, 32), degrees(40, 80), 3, effort: 2000)
-  expect not findings.is_complete and not findings.best.is_empty()
+  findings = find(usual(36, 32), degrees(40, 80), 3, allowed: 500)
+  expect findings.missed == :more_spokes and not findings.best.is_empty()
+}
+
+test "with little effort, evenness is given up before spokes are" {
+  findings = find(usual(36, 32), degrees(40, 80), 3, allowed: 10_000)
+  expect findings.missed == :more_even and findings.best[0].pattern.spokes.size == 32
 }
 
 // Only one flange has a radial spoke here, so each takes 4 pairs in a sector of 19 rim holes.
 test "effort isn't spent below a lone radial spoke, or a hole whose partner was skipped" {
-  findings = find(usual(40, 38), degrees(0, 179), 1, effort: 20_000)
+  findings = find(usual(40, 38), degrees(0, 179), 1, allowed: 20_000)
   expect findings.best[0].pattern.spokes.size == 32
 }
 
@@ -60,7 +65,7 @@ fn expect_same_as_model(hub: Int, rim: Int, offset: Int, least: Int, most: Int) 
   wheel = Wheel { hub_holes: hub, rim_holes: rim, offset: Turn(offset, 2 * hub), is_staggered }
   findings = find(wheel, degrees(least, most), 3)
   expected = most_spokes(hub / 2, rim, is_staggered, offset, least, most)
-  expect findings.is_complete and findings.best.is_empty() == (expected == 0)
+  expect findings.missed == :nothing and findings.best.is_empty() == (expected == 0)
   expect findings.best.all(
     found => found.pattern.spokes.size == expected and found.score.spokes == expected
   )

@@ -3,7 +3,27 @@ import ./score { Laced, Score }
 import ./wheel { Flange, Mounting, Wheel }
 
 // One sector's spokes, and how they're repeated around the wheel.
-pub data Entry { mounting: Mounting, repeats: Int, sector: List<Laced>, score: Score }
+pub type Entry {
+  pub readonly mounting: Mounting,
+  pub readonly repeats: Int,
+  pub readonly sector: List<Laced>,
+  pub readonly score: Score,
+  spoke_set: List<List<Int>>,  // each flange's angles over the whole wheel, in sorted order
+}
+
+pub fn Entry.new(
+  mounting: Mounting,
+  repeats: Int,
+  take sector: List<Laced>,
+  score: Score,
+) -> Entry {
+  by_flange = Flange.all.map(flange => {
+    angles = sector.filter(laced => laced.spoke.flange == flange).map(laced => laced.angle)
+    angles.flat_map(angle => List.filled(repeats, angle)).sorted()
+  })
+
+  Entry { mounting, repeats, sector, score, spoke_set: by_flange.sorted() }
+}
 
 // The entries are in order, best first. All have the same number of spokes, since a pattern with
 // fewer is usually just one of these with some left out.
@@ -14,6 +34,8 @@ pub fn Shortlist.new(capacity: Int) -> Shortlist { Shortlist { capacity } }
 pub spec fn Shortlist.is_for(self, wheel: Wheel) -> Bool {
   every entry in @entries { entry.mounting.wheel == wheel }
 }
+
+pub fn Shortlist.most_spokes(self) -> Int { @entries.first()?.score.spokes else 0 }
 
 // Whether an entry with this score could earn a place. A tie goes to the earlier entry.
 pub fn Shortlist.has_room_for(self, score: Score) -> Bool {
@@ -29,8 +51,7 @@ pub fn Shortlist.offer(edit self, take entry: Entry) {
   if not @has_room_for(entry.score) { return }
 
   @entries.retain(kept => kept.score.spokes == entry.score.spokes)
-  spoke_set = entry.spoke_set()
-  if @entries.find_where(kept => kept.spoke_set() == spoke_set) is some(twin) {
+  if @entries.find_where(kept => kept.spoke_set == entry.spoke_set) is some(twin) {
     if not entry.score.beats(@entries[twin].score) { return }
     @entries.remove(twin)
   }
@@ -38,14 +59,4 @@ pub fn Shortlist.offer(edit self, take entry: Entry) {
   place = @entries.find_where(kept => entry.score.beats(kept.score)) else @entries.size
   @entries.insert(place, entry)
   @entries.truncate(@capacity)
-}
-
-// Each flange's angles over the whole wheel, without regard to which flange is which.
-fn Entry.spoke_set(self) -> List<List<Int>> {
-  Flange.all
-    .map(flange => {
-      angles = @sector.filter(laced => laced.spoke.flange == flange).map(laced => laced.angle)
-      angles.flat_map(angle => List.filled(@repeats, angle)).sorted()
-    })
-    .sorted()
 }

@@ -4,21 +4,21 @@ import ./wheel { Spoke }
 // `spread` stands in for all of an entry's flaws.
 fn entry(left: [Int], right: [Int], spread: Int, repeats: Int = 2) -> Entry {
   laced = left.map(angle => (Flange.left, angle)) + right.map(angle => (Flange.right, angle))
-  Entry {
-    mounting: Wheel { hub_holes: 8, rim_holes: 8, offset: Turn(1, 8) }.mountings()[0],
-    repeats,
-    sector: laced.map(((flange, angle)) => Laced {
-      spoke: Spoke { flange, hub_hole: 0, rim_hole: 0 },
-      angle,
-    }),
-    score: Score {
-      spokes: repeats * laced.size,
-      longest_gap: 0,
-      same_flange: 0,
-      same_lean: 0,
-      spread,
-    },
+  sector = laced.map(((flange, angle)) => Laced {
+    spoke: Spoke { flange, hub_hole: 0, rim_hole: 0 },
+    angle,
+  })
+
+  score = Score {
+    spokes: repeats * laced.size,
+    longest_gap: 0,
+    same_flange: 0,
+    same_lean: 0,
+    spread,
   }
+
+  wheel = Wheel { hub_holes: 8, rim_holes: 8, offset: Turn(1, 8) }
+  Entry(wheel.mountings()[0], repeats, sector, score)
 }
 
 fn kept(capacity: Int, offers: [Entry]) -> List<Entry> {
