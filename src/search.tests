@@ -39,6 +39,14 @@ test "effort isn't spent below a lone radial spoke, or a hole whose partner was 
   expect findings.best[0].pattern.spokes.size == 32
 }
 
+test "a short list is the start of a long one, so pruning loses nothing" {
+  wheel = usual(each(20, 24), each(16, 20, 24))
+  long = find(wheel, degrees(30, 75), 1000)
+  scores = long.best.map(found => found.score)
+  expect long.missed == :nothing
+  expect find(wheel, degrees(30, 75), 3).best.map(found => found.score) == scores.first_items(3)
+}
+
 type SmallHub = Int where 2 <= it <= 12 and it % 2 == 0
 type SmallRim = Int where 1 <= it <= 12
 type Degrees = Int where 0 <= it <= 120

@@ -1,0 +1,99 @@
+#!/usr/bin/env python3
+"""Runs the built program, and checks what it prints from the hole numbers alone.
+
+This shares no code with the program. It covers the usual sizes, and the largest ones.
+"""
+import cmath
+import itertools
+import os
+import re
+import subprocess
+from collections import Counter, defaultdict
+from fractions import Fraction
+
+SPOKE = re.compile(r"^ +(\d+)  (left|right) +(\d+)  (\w+) +([\d/]+)  ([LR]\d+)$", re.M)
+GROUP = re.compile(r"^([LR]\d+) +(left|right) +(\d+) +([\d/]+) +(\S+) +(\S+)  ([\d ]+)$", re.M)
+HALF = Fraction(1, 2)
+
+
+def check_pattern(text, hub, rim, offset, least, most, staggered):
+    count, repeats = map(int, re.match(r"(\d+) spokes, repeating (\d+) times", text).groups())
+    twist = re.search(r"hub hole 1 is (?:in line|([\d/]+) turn)", text)[1]
+    first_hole = {"left": Fraction(twist or 0), "right": Fraction(twist or 0) + offset}
+
+    ends, angles, groups = [], defaultdict(list), defaultdict(list)
+    for rim_hole, flange, hub_hole, lean, turn, group in SPOKE.findall(text):
+        rim_end = Fraction(int(rim_hole) - 1, rim)
+        hub_end = (first_hole[flange] + Fraction(int(hub_hole) - 1, hub // 2)) % 1
+        angle = (rim_end - hub_end + HALF) % 1 - HALF
+        assert 1 <= int(rim_hole) <= rim and 1 <= int(hub_hole) <= hub // 2
+        assert abs(angle) == Fraction(turn) and least <= 360 * abs(angle) <= most
+        assert lean == ("forward" if angle > 0 else "backward" if angle < 0 else "radial")
+        assert not staggered or (int(rim_hole) % 2 == 1) == (flange == "left")
+        ends.append((flange, hub_end, rim_end))
+        angles[flange].append(angle)
+        groups[group].append((flange, abs(angle), rim_hole))
+
+    # No hole takes two spokes, and the pattern repeats.
+    assert count == len({end[:2] for end in ends}) == len({end[2] for end in ends}) == len(ends)
+    sector = Fraction(1, repeats)
+    assert repeats >= 2
+    assert {(flange, (a + sector) % 1, (b + sector) % 1) for flange, a, b in ends} == set(ends)
+
+    for flange in ("left", "right"):
+        assert len(angles[flange]) == count // 2 > 0
+        assert Counter(angles[flange]) == Counter(-angle for angle in angles[flange])
+
+        # The harm that the rules prevent: equal tensions mustn't pull the hub aside or wind it up.
+        points = [(0.1 * point(a), point(b)) for side, a, b in ends if side == flange]
+        pulls = [(a, (b - a) / abs(b - a)) for a, b in points]
+        assert abs(sum(pull for _, pull in pulls)) < 1e-9
+        assert abs(sum((a.conjugate() * pull).imag for a, pull in pulls)) < 1e-9
+
+        used = {hole for _, side, hole, *_ in SPOKE.findall(text) if side == flange}
+        empty = re.search(rf"Empty {flange} hub holes: +(.*)", text)[1].replace("none", "").split()
+        assert empty == [str(hole) for hole in range(1, hub // 2 + 1) if str(hole) not in used]
+
+    listed = {}
+    for name, flange, size, turn, degrees, crosses, holes in GROUP.findall(text):
+        listed[name] = [(flange, Fraction(turn), hole) for hole in holes.split()]
+        assert len(listed[name]) == int(size)
+        check_decimal(degrees, 360 * Fraction(turn))
+        check_decimal(crosses, hub // 2 * Fraction(turn))
+    assert listed == groups
+    return count
+
+
+def point(turn):
+    return cmath.exp(2j * cmath.pi * turn)
+
+
+def check_decimal(text, exact):
+    error = abs(Fraction(text.lstrip("~")) - exact)
+    assert error <= Fraction(1, 2000) and text.startswith("~") == (error > 0)
+
+
+def lace(hub, rim, least, most, offset=None, staggered=False):
+    """Checks every pattern that's printed, and returns how many spokes they have."""
+    offset = Fraction(1, hub) if offset is None else offset
+    arguments = f"--hub {hub} --rim {rim} --min-angle {least} --max-angle {most} --offset {offset}"
+    arguments += " --staggered" if staggered else ""
+    print(arguments, flush=True)
+    run = subprocess.run([os.environ["PROGRAM"], *arguments.split()], capture_output=True, text=True)
+    assert run.returncode == 0, run.stderr
+    assert "missed a pattern with more spokes" not in run.stdout
+
+    patterns = re.split(r"^Pattern \d+: ", run.stdout, flags=re.M)[1:]
+    [count] = {check_pattern(text, hub, rim, offset, least, most, staggered) for text in patterns}
+    return count
+
+
+for hub, rim in itertools.product((24, 28, 32, 36, 40, 48), repeat=2):
+    assert lace(hub, rim, 40, 80, staggered=True) <= lace(hub, rim, 40, 80)
+
+for steps in range(8):
+    lace(36, 24, 0, 75, offset=Fraction(steps, 144))
+
+assert lace(36, 27, 30, 80) == 24
+assert lace(1000, 1000, 0, 179) == 1000
+assert lace(996, 998, 40, 80) == 992
