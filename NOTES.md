@@ -9,6 +9,8 @@
 - **Must the flanges take the same number of spokes?** The spec only says to keep the wheel
   symmetric. It's taken as yes.
 - **May holes stay empty in both parts?** Yes, when the rules leave no way to fill either one.
+- **May any rim hole go to either flange?** The spec doesn't mention drilling. It's taken as yes,
+  unless `--staggered` is given, and the answer's heading says which was assumed.
 
 ## Rules that must always hold
 1. No hole takes two spokes.
@@ -18,3 +20,22 @@
 5. Both flanges have spokes, and the same number of them.
 6. The tables show the pattern that was checked, and the spokes in a group are all the same length.
 7. No pattern is described as strength-tested.
+
+## Other rules that a user would notice
+- A part has at most 1,000 holes, which is far beyond any real wheel. A hub's count is even, and so is
+  a staggered rim's. The two counts may be equal.
+- The offset is less than the angle between a flange's holes, which also catches most distances that
+  are typed by mistake. A spoke angle is less than half a turn.
+- An offset is never rounded. If it allows no exact balance, the message gives the step that it has to
+  be a multiple of.
+- A pattern may repeat by any common divisor of a flange's hole count and the rim's, and not only the
+  greatest. On a staggered rim, it's the count of one side's holes.
+- A radial spoke needs no partner. It's allowed only if `--min-angle` is 0.
+- Only the patterns with the most spokes are listed, however few that is.
+- They're ordered by the shortest run of empty rim holes, then the fewest neighbours that go to the
+  same flange, the fewest that lean the same way, the narrowest range of angles, and the most repeats.
+- Patterns that use the same set of spokes count as one, even with the flanges swapped.
+- The two flanges never share a group, since a hub's sides can differ in size.
+- A pattern gets a note if a flange is all radial, or a spoke is at a quarter turn or more.
+- The search does a fixed amount of work at most. If it stops early, the answer says whether it may
+  have missed more spokes, or only a more even pattern.
