@@ -51,8 +51,6 @@ pub fn find(wheel: Wheel, limits: Limits, wanted: Int, allowed: Int = usual_effo
     invariant shortlist.is_for(wheel)
 
     for mounting in wheel.mountings() {
-      invariant shortlist.is_for(wheel)
-
       var sector = Sector(mounting, limits, repeats), effort = Effort { allowed }
       hope = sector.best_hope() else continue
       explore(edit sector, hope, edit shortlist, edit effort)
@@ -92,7 +90,6 @@ fn explore(edit sector: Sector, best_hope: Score, edit shortlist: Shortlist, edi
   // Trying the best first rules out more of the rest, and leaves a good answer if effort runs out.
   promising.sort_with((a, b) => a.1.beats(b.1))
   for (move, hope) in promising {
-    invariant sector.mounting == old sector.mounting
     invariant if (old shortlist).is_for(sector.mounting.wheel) {
       shortlist.is_for(sector.mounting.wheel)
     }

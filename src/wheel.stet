@@ -139,10 +139,9 @@ pub proof fn repeats_keep_their_angle(mounting: Mounting, spoke: Spoke, repeats:
   rim_shift = wheel.rim_holes / repeats
   hub_laps = (spoke.hub_hole + hub_shift) / wheel.flange_holes()
   rim_laps = (spoke.rim_hole + rim_shift) / wheel.rim_holes
-  prove wheel.hub_holes == 2 * hub_shift * repeats and wheel.rim_holes == rim_shift * repeats
+
+  // Both ends move by the same number of ticks, apart from whole laps.
   prove rim_shift * wheel.hub_holes == hub_shift * 2 * wheel.rim_holes
-  prove next.hub_hole == spoke.hub_hole + hub_shift - hub_laps * wheel.flange_holes()
-  prove next.rim_hole == spoke.rim_hole + rim_shift - rim_laps * wheel.rim_holes
   prove mounting.lead(next) == mounting.lead(spoke) + (hub_laps - rim_laps) * wheel.ticks_per_turn()
   laps_are_ignored(mounting.lead(spoke), hub_laps - rim_laps, wheel.ticks_per_turn())
 }
