@@ -25,12 +25,30 @@ pub data Wheel {
   is_staggered: Bool = false,
 } where not is_staggered or rim_holes % 2 == 0
 
-pub fn Wheel.flange_holes(self) -> Int { @hub_holes / 2 }
+pub fn Wheel.flange_holes(self) -> Int {
+  claim 2 * result == @hub_holes
+
+  @hub_holes / 2
+}
 
 pub fn Wheel.ticks_per_turn(self) -> Int { @hub_holes * @rim_holes }
 
+// A fraction of a turn, in ticks.
+spec fn Wheel.ticks(self, numerator: Int, denominator: Int) -> Int {
+  if denominator > 0 { numerator * @ticks_per_turn() / denominator } else { 0 }
+}
+
+// Whether two places are the same, apart from whole turns.
+spec fn Wheel.is_same_place(self, a: Int, b: Int) -> Bool {
+  (a - b).floor_mod(@ticks_per_turn()) == 0
+}
+
 // The size of an angle, whichever way it leans.
-pub fn Wheel.turn(self, ticks: Int) -> Turn { Turn(ticks.abs(), @ticks_per_turn()) }
+pub fn Wheel.turn(self, ticks: Int) -> Turn {
+  claim result.numerator * @ticks_per_turn() == ticks.abs() * result.denominator
+
+  Turn(ticks.abs(), @ticks_per_turn())
+}
 
 // The most sectors that the wheel can be cut into, so that all have the same holes.
 pub fn Wheel.symmetry(self) -> Int { @flange_holes().gcd(@rim_holes / @rim_stride()) }
@@ -102,6 +120,31 @@ pub fn Wheel.mountings(self) -> List<Mounting> {
   ]
 }
 
+// Where a spoke's ends are, in ticks from the rim's first hole. These go by evenly spaced holes and
+// the offset as it was given. They check `lead`, so they mustn't share its arithmetic.
+spec fn Mounting.rim_end(self, spoke: Spoke) -> Int {
+  @wheel.ticks(spoke.rim_hole, @wheel.rim_holes)
+}
+
+spec fn Mounting.hub_end(self, spoke: Spoke) -> Int {
+  offset = @wheel.ticks(@wheel.offset.numerator, @wheel.offset.denominator)
+  along_flange = @wheel.ticks(spoke.hub_hole, @wheel.flange_holes())
+  @left + along_flange + if spoke.flange == :right { offset } else { 0 }
+}
+
+// Ticks are fine enough that none of those fractions is rounded.
+pub proof fn ends_are_exact(mounting: Mounting, hole: Hole) {
+  claim is_whole_ticks(mounting.wheel, hole, mounting.wheel.rim_holes)
+  claim is_whole_ticks(mounting.wheel, hole, mounting.wheel.flange_holes())
+  claim is_whole_ticks(
+    mounting.wheel, mounting.wheel.offset.numerator, mounting.wheel.offset.denominator,
+  )
+}
+
+spec fn is_whole_ticks(wheel: Wheel, numerator: Int, denominator: Int) -> Bool {
+  wheel.ticks(numerator, denominator) * denominator == numerator * wheel.ticks_per_turn()
+}
+
 fn Mounting.first_hole(self, flange: Flange) -> Int {
   match flange {
     :left => @left
@@ -111,6 +154,8 @@ fn Mounting.first_hole(self, flange: Flange) -> Int {
 
 // How many ticks the spoke's rim hole is ahead of its hub hole.
 fn Mounting.lead(self, spoke: Spoke) -> Int {
+  claim result == @rim_end(spoke) - @hub_end(spoke)
+
   // A turn has hub holes * rim holes ticks, so each part's spacing comes from the other's count.
   rim_end = spoke.rim_hole * @wheel.hub_holes
   hub_end = @first_hole(spoke.flange) + spoke.hub_hole * 2 * @wheel.rim_holes
@@ -120,6 +165,10 @@ fn Mounting.lead(self, spoke: Spoke) -> Int {
 // The spoke's lead, taken the short way around. It's positive
 // for a spoke that leans forward, and negative for one that leans backward.
 pub fn Mounting.angle(self, spoke: Spoke) -> Int {
+  // Turning forward from the hub hole by exactly this angle reaches the rim hole.
+  claim @wheel.is_same_place(@hub_end(spoke) + result, @rim_end(spoke))
+
+  // No other angle in this range does that.
   claim -@wheel.ticks_per_turn() < 2 * result <= @wheel.ticks_per_turn()
 
   whole = @wheel.ticks_per_turn()
