@@ -82,6 +82,8 @@ pub fn Wheel.is_drilled_for(self, spoke: Spoke) -> Bool {
 pub fn Wheel.next_sector(self, spoke: Spoke, repeats: Int) -> Spoke {
   require repeats > 0
 
+  claim result.flange == spoke.flange and @has_holes_for(result)
+
   Spoke {
     flange: spoke.flange,
     hub_hole: (spoke.hub_hole + @flange_holes() / repeats) % @flange_holes(),
@@ -174,6 +176,49 @@ pub fn Mounting.angle(self, spoke: Spoke) -> Int {
   whole = @wheel.ticks_per_turn()
   ahead = @lead(spoke).floor_mod(whole)
   if 2 * ahead > whole { ahead - whole } else { ahead }
+}
+
+// `next_sector` turns both ends of a spoke forward by exactly 1/repeats of a turn.
+pub proof fn repeats_are_one_sector_on(mounting: Mounting, spoke: Spoke, repeats: Int) {
+  require repeats > 0,
+    mounting.wheel.flange_holes() % repeats == 0,
+    mounting.wheel.rim_holes % repeats == 0
+
+  spec wheel = mounting.wheel
+  spec next = wheel.next_sector(spoke, repeats)
+  spec sector = wheel.ticks(1, repeats)
+  claim is_whole_ticks(wheel, 1, repeats)
+  claim wheel.is_same_place(mounting.rim_end(spoke) + sector, mounting.rim_end(next))
+  claim wheel.is_same_place(mounting.hub_end(spoke) + sector, mounting.hub_end(next))
+
+  steps_around(wheel, spoke.rim_hole, wheel.rim_holes, wheel.hub_holes, repeats)
+  steps_around(wheel, spoke.hub_hole, wheel.flange_holes(), 2 * wheel.rim_holes, repeats)
+}
+
+// The same, for one ring of holes that are `spacing` ticks apart.
+proof fn steps_around(wheel: Wheel, hole: Hole, holes: Int, spacing: Int, repeats: Int) {
+  require holes > 0, holes * spacing == wheel.ticks_per_turn(), repeats > 0, holes % repeats == 0
+
+  spec next = (hole + holes / repeats) % holes
+  claim is_whole_ticks(wheel, 1, repeats)
+  claim wheel.is_same_place(
+    wheel.ticks(hole, holes) + wheel.ticks(1, repeats),
+    wheel.ticks(next, holes),
+  )
+
+  laps = (hole + holes / repeats) / holes
+  divides_exactly(wheel, hole, holes, spacing)
+  divides_exactly(wheel, next, holes, spacing)
+  divides_exactly(wheel, 1, repeats, holes / repeats * spacing)
+  prove (hole + holes / repeats - next) * spacing == laps * wheel.ticks_per_turn()
+  laps_are_ignored(0, laps, wheel.ticks_per_turn())
+}
+
+proof fn divides_exactly(wheel: Wheel, count: Int, parts: Int, size: Int) {
+  require parts > 0, parts * size == wheel.ticks_per_turn()
+  claim wheel.ticks(count, parts) == count * size
+
+  prove count * wheel.ticks_per_turn() == (count * size) * parts
 }
 
 // A repeat is exact: turning a spoke by a sector doesn't change its angle, and so not its length.
