@@ -14,17 +14,63 @@ pub fn groups(pattern: Pattern) -> List<Group> {
       == pattern.spokes.filter(spoke => length_key(pattern, spoke) == (group.flange, group.ticks))
   }
 
-  var keys = List<(Flange, Int)>()
-  for spoke in pattern.spokes { keys.push_unique(length_key(pattern, spoke)) }
-  keys.sort_by(((flange, ticks)) => (Int(flange), ticks))
-  keys.map(((flange, ticks)) => Group {
+  // No group is empty or listed twice.
+  claim every group in result { group.spokes.size > 0 }
+  claim result.all_distinct(group => (group.flange, group.ticks))
+
+  // Each spoke is in exactly one group.
+  claim every spoke in pattern.spokes { result.count(group => group.spokes.has(spoke)) == 1 }
+
+  keys = length_keys(pattern)
+  all = keys.map(((flange, ticks)) => Group {
     flange,
     ticks,
     spokes: pattern.spokes.filter(spoke => length_key(pattern, spoke) == (flange, ticks)),
   })
+
+  prove every spoke in pattern.spokes { all.count(group => group.spokes.has(spoke)) == 1 } by {
+    prove every group in all {
+      group.spokes.has(spoke) == ((group.flange, group.ticks) == length_key(pattern, spoke))
+    }
+
+    count_same(
+      all,
+      group => group.spokes.has(spoke),
+      group => (group.flange, group.ticks) == length_key(pattern, spoke),
+    )
+    prove keys.count(key => key == length_key(pattern, spoke)) == 1
+    prove all.count(group => (group.flange, group.ticks) == length_key(pattern, spoke)) == 1
+  }
+
+  all
+}
+
+fn length_keys(pattern: Pattern) -> List<(Flange, Int)> {
+  claim result.all_distinct(key => key)
+  claim every spoke in pattern.spokes { result.has(length_key(pattern, spoke)) }
+  claim every key in result {
+    any spoke in pattern.spokes { length_key(pattern, spoke) == key }
+  }
+
+  var keys = List<(Flange, Int)>()
+  for at, spoke in pattern.spokes {
+    invariant keys.all_distinct(key => key)
+    invariant every done in pattern.spokes[..at] { keys.has(length_key(pattern, done)) }
+    invariant every key in keys {
+      any other in pattern.spokes { length_key(pattern, other) == key }
+    }
+
+    keys.push_unique(length_key(pattern, spoke))
+  }
+
+  keys.sort_by(((flange, ticks)) => (Int(flange), ticks))
+  keys
 }
 
 fn length_key(pattern: Pattern, spoke: Spoke) -> (Flange, Int) {
+  // The claims on `groups` are stated through this, so it needs its own.
+  claim result.0 == spoke.flange and result.1 == pattern.mounting.angle(spoke).abs()
+
   (spoke.flange, pattern.mounting.angle(spoke).abs())
 }
 
