@@ -105,28 +105,99 @@ pub fn group_table(pattern: Pattern) -> Text {
   unicode.format_table(rows, [:left, :left, :right, :right, :right, :right, :left])
 }
 
-// Has a row for each hole of the rim.
 pub fn lacing_table(pattern: Pattern) -> Text {
+  var rows = lacing_rows(pattern, groups(pattern))
+  rows.insert(0, ["Rim hole", "Flange", "Hub hole", "Lean", "Turn", "Group"])
+  unicode.format_table(rows, [:right, :left, :right, :left, :right, :left])
+}
+
+// `all` is the pattern's groups.
+fn lacing_rows(pattern: Pattern, all: [Group]) -> List<List<Text>> {
+  proved require every spoke in pattern.spokes {
+    any group in all { group.spokes.has(spoke) }
+  }
+
+  proved require every group in all {
+    every spoke in group.spokes { pattern.spokes.has(spoke) }
+  }
+
+  // There's a row for each hole of the rim.
+  claim result.size == pattern.mounting.wheel.rim_holes
+
+  // Each spoke is shown in its rim hole's row.
+  claim every spoke in pattern.spokes { shows_spoke(result[spoke.rim_hole], pattern, spoke) }
+
+  // The other rows say that their hole is empty.
+  claim every hole, row in result {
+    shows_empty(row, hole) or any spoke in pattern.spokes { spoke.rim_hole == hole }
+  }
+
   wheel = pattern.mounting.wheel
-  all = groups(pattern)
   var rows = List<List<Text>>()
-  for hole in 0..wheel.rim_holes { rows.push(["{hole + 1}", "empty"]) }
-  for group in all {
-    for spoke in group.spokes {
-      angle = pattern.mounting.angle(spoke)
-      rows[spoke.rim_hole] = [
-        "{spoke.rim_hole + 1}",
-        spoke.flange.name,
-        "{spoke.hub_hole + 1}",
-        lean(angle),
-        "{wheel.turn(angle)}",
-        group_name(all, group),
-      ]
+  for hole in 0..wheel.rim_holes {
+    invariant rows.size == hole and every at, row in rows { shows_empty(row, at) }
+
+    rows.push(["{hole + 1}", "empty"])
+  }
+
+  for groups_done, group in all {
+    invariant rows.size == wheel.rim_holes
+    invariant every hole, row in rows {
+      shows_empty(row, hole) or any spoke in pattern.spokes { spoke.rim_hole == hole }
+    }
+
+    invariant every done in all[..groups_done] {
+      every spoke in done.spokes { shows_spoke(rows[spoke.rim_hole], pattern, spoke) }
+    }
+
+    for spokes_done, spoke in group.spokes {
+      invariant rows.size == wheel.rim_holes
+      invariant every hole, row in rows {
+        shows_empty(row, hole) or any other in pattern.spokes { other.rim_hole == hole }
+      }
+
+      invariant every done in all[..groups_done] {
+        every other in done.spokes { shows_spoke(rows[other.rim_hole], pattern, other) }
+      }
+
+      invariant every other in group.spokes[..spokes_done] {
+        shows_spoke(rows[other.rim_hole], pattern, other)
+      }
+
+      prove every other in pattern.spokes { other.rim_hole != spoke.rim_hole or other == spoke }
+      rows[spoke.rim_hole] = spoke_row(pattern, spoke, group_name(all, group))
     }
   }
 
-  rows.insert(0, ["Rim hole", "Flange", "Hub hole", "Lean", "Turn", "Group"])
-  unicode.format_table(rows, [:right, :left, :right, :left, :right, :left])
+  rows
+}
+
+fn spoke_row(pattern: Pattern, spoke: Spoke, take group: Text) -> List<Text> {
+  claim shows_spoke(result, pattern, spoke)
+
+  angle = pattern.mounting.angle(spoke)
+  [
+    "{spoke.rim_hole + 1}",
+    spoke.flange.name,
+    "{spoke.hub_hole + 1}",
+    lean(angle),
+    "{pattern.mounting.wheel.turn(angle)}",
+    group,
+  ]
+}
+
+spec fn shows_empty(row: [Text], hole: Int) -> Bool {
+  row.size == 2 and row[0] == signed_decimal(hole + 1) and row[1] == "empty"
+}
+
+// This covers the cells that say where the spoke goes, and not its Turn or its Group.
+spec fn shows_spoke(row: [Text], pattern: Pattern, spoke: Spoke) -> Bool {
+  angle = pattern.mounting.angle(spoke)
+  row.size == 6
+    and row[0] == signed_decimal(spoke.rim_hole + 1)
+    and row[1] == (if spoke.flange == :left { "left" } else { "right" })
+    and row[2] == signed_decimal(spoke.hub_hole + 1)
+    and row[3] == (if angle == 0 { "radial" } else if angle < 0 { "backward" } else { "forward" })
 }
 
 fn lean(angle: Int) -> Str {
