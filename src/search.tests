@@ -1,3 +1,4 @@
+import ./ranking { Question, Rank, SpokeSet }
 import ./turn { Turn }
 
 fn usual(hub_holes: Int, rim_holes: Int) -> Wheel {
@@ -148,4 +149,99 @@ fn most_in_sector(choices: [List<ModelSpoke>], chosen: [ModelSpoke]) -> Int {
   }
 
   best
+}
+
+// The offset is in quarters of a flange's spacing.
+fn question(hub: Int, rim: Int, quarters: Int, least: Int, most: Int) -> Question {
+  is_staggered = rim % 2 == 0 and each(false, true)
+  Question {
+    flange_holes: hub / 2,
+    rim_holes: rim,
+    is_staggered,
+    offset: quarters * rim,
+    least,
+    most,
+  }
+}
+
+fn ask(asked: Question, wanted: Int, allowed: Int) -> Findings {
+  wheel = Wheel {
+    hub_holes: 2 * asked.flange_holes,
+    rim_holes: asked.rim_holes,
+    offset: Turn(asked.offset, asked.whole()),
+    is_staggered: asked.is_staggered,
+  }
+
+  find(wheel, degrees(asked.least, asked.most), wanted, allowed)
+}
+
+// Has the model rank each pattern from its holes, and checks the score that goes with it.
+fn ranked(asked: Question, findings: Findings) -> List<(SpokeSet, Rank)> {
+  findings.best.map((Found { pattern, score }) => {
+    twist = 2 * Int(pattern.mounting.left)
+    wires = pattern.spokes
+      .map(spoke => asked.wire(twist, Int(spoke.flange), spoke.hub_hole, spoke.rim_hole))
+      .sorted_by(wire => wire.rim_hole)
+    rank = asked.rank(wires, pattern.repeats)
+    expect score == Score {
+      spokes: wires.size,
+      longest_gap: rank.longest_gap,
+      same_flange: rank.same_flange,
+      same_lean: rank.same_lean,
+      spread: rank.spread / 2,
+    }
+
+    (ranking.spoke_set(wires), rank)
+  })
+}
+
+// Patterns that tie may be listed in any order, so this compares their ranks.
+fn expect_best_in_order(asked: Question, longest: Int = 1_000_000) {
+  best = asked.best_ranks()
+  in_order = best.values().sorted()
+  for wanted in [1, 2, 3, 10, longest] {
+    // A long list leaves little to prune, which can take more than the usual effort.
+    findings = ask(asked, wanted, if wanted == longest { Int.max_value() } else { usual_effort })
+    listed = ranked(asked, findings)
+    expect findings.missed == :nothing
+    expect listed.map(((_, rank)) => rank) == in_order.first_items(wanted)
+    expect listed.all(((spokes, rank)) => best.get(spokes) == rank)
+    expect Set.of(listed.map(((spokes, _)) => spokes)).size == listed.size
+  }
+}
+
+test "lists the best patterns in order, with each set of spokes once" (
+  hub: SmallHub,
+  rim: SmallRim,
+  offset: Quarters,
+  a: Degrees,
+  b: Degrees,
+) {
+  expect_best_in_order(question(hub, rim, offset, min(a, b), max(a, b)))
+}
+
+test "and lists them for every small wheel" {
+  set_time_limit(120s)
+  (least, most) = each((0, 60), (20, 70), (45, 100), (0, 179))
+  expect_best_in_order(
+    question(each(4, 6, 8, 12, 16), each(4, 6, 8, 9, 12), each(0..4), least, most)
+  )
+}
+
+test "and for parts of the sizes on a workshop's shelves" {
+  set_time_limit(120s)
+  (hub, rim) = each(
+    (36, 24),
+    (24, 36),
+    (32, 24),
+    (24, 32),
+    (28, 24),
+    (36, 28),
+    (28, 36),
+    (36, 32),
+    (36, 27),
+    (20, 24),
+  )
+
+  expect_best_in_order(question(hub, rim, 2, 40, 80), longest: 30)
 }
