@@ -245,3 +245,54 @@ test "and for parts of the sizes on a workshop's shelves" {
 
   expect_best_in_order(question(hub, rim, 2, 40, 80), longest: 30)
 }
+
+test "wherever the search stops, it owns up to all that it missed" {
+  set_time_limit(120s)
+  (hub, rim) = each((20, 24), (24, 20), (28, 16), (36, 32))
+  asked = question(hub, rim, 2, 40, 80)
+  in_order = asked.best_ranks().values().sorted()
+  var reported = Set<Missed>()
+  for doublings in 0..28 {
+    findings = ask(asked, 3, allowed: 1 << doublings)
+    ranks = ranked(asked, findings).map(((_, rank)) => rank)
+    reported.add(findings.missed)
+    match findings.missed {
+      :nothing => expect ranks == in_order.first_items(3)
+      :more_even => expect ranks.first()?.fewer_spokes == in_order.first()?.fewer_spokes
+      :more_spokes => {}
+    }
+  }
+
+  expect reported.size == 3
+}
+
+type Repeats = Int where 2 <= it <= 8
+type SectorHoles = Int where 1 <= it <= 12
+type AnyDegrees = Int where 0 <= it < 180
+
+// These wheels are too large for the model to list. The offset is any that can be balanced, and
+// `find` panics if a pattern breaks a rule.
+test "a hurried search of a large wheel still lists sound patterns in order" (
+  repeats: Repeats,
+  flange_sector: SectorHoles,
+  rim_sector: SectorHoles,
+  steps: u8,
+  a: AnyDegrees,
+  b: AnyDegrees,
+  allowed: u16,
+) {
+  (flange_holes, rim_holes) = (repeats * flange_sector, repeats * rim_sector)
+  offset = 2 * flange_holes.gcd(rim_holes) * steps % (4 * rim_holes)
+  asked = Question { ..question(2 * flange_holes, rim_holes, 0, min(a, b), max(a, b)), offset }
+  listed = ranked(asked, ask(asked, 5, allowed))
+  ranks = listed.map(((_, rank)) => rank)
+  expect ranks.size <= 5 and ranks.is_sorted()
+  expect ranks.all(rank => rank.fewer_spokes == ranks[0].fewer_spokes)
+  expect Set.of(listed.map(((spokes, _)) => spokes)).size == listed.size
+}
+
+test "the best are found at every offset, and none between the steps" {
+  set_time_limit(120s)
+  (hub, rim) = each((12, 16), (16, 12), (12, 18))
+  expect_best_in_order(Question { ..question(hub, rim, 0, 0, 100), offset: each(0..4 * rim) })
+}
