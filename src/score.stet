@@ -19,8 +19,18 @@ pub data Score {
 
 pub fn Score.beats(self, other: Score) -> Bool {
   claim if @spokes != other.spokes { result == (@spokes > other.spokes) }
+  claim result == comes_first(self, other)
 
   @penalties() < other.penalties()
+}
+
+// The order that NOTES.md gives, apart from the number of repeats.
+pub spec fn comes_first(a: Score, b: Score) -> Bool {
+  if a.spokes != b.spokes { return a.spokes > b.spokes }
+  if a.longest_gap != b.longest_gap { return a.longest_gap < b.longest_gap }
+  if a.same_flange != b.same_flange { return a.same_flange < b.same_flange }
+  if a.same_lean != b.same_lean { return a.same_lean < b.same_lean }
+  a.spread < b.spread
 }
 
 fn Score.penalties(self) -> (Int, Int, Int, Int, Int) {

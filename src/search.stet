@@ -2,7 +2,7 @@
 import ./pattern { Limits, Pattern }
 import ./score { Score }
 import ./sector { Move, Sector }
-import ./shortlist { Entry, Shortlist }
+import ./shortlist { Entry, Shortlist, may_follow }
 import ./wheel { Spoke, Wheel }
 
 // The work allowed for each size of sector at each mounting, counted in rim holes looked at. It
@@ -44,11 +44,17 @@ pub fn find(wheel: Wheel, limits: Limits, wanted: Int, allowed: Int = usual_effo
     found.pattern.mounting.wheel == wheel and found.pattern.limits == limits
   }
 
+  // There are no more than were asked for, and they're in the order of their scores.
+  claim result.best.size <= wanted
+  claim every j in 0..result.best.size {
+    every i in 0..j { may_follow(result.best[j].score, result.best[i].score) }
+  }
+
   var shortlist = Shortlist(wanted), missed = Missed.nothing
 
   // The smallest sectors come first, so that a tie goes to the pattern that repeats more often.
   for repeats in wheel.repeat_counts() {
-    invariant shortlist.is_for(wheel)
+    invariant shortlist.is_for(wheel) and shortlist.capacity == wanted
 
     for mounting in wheel.mountings() {
       var sector = Sector(mounting, limits, repeats), effort = Effort { allowed }
@@ -59,7 +65,9 @@ pub fn find(wheel: Wheel, limits: Limits, wanted: Int, allowed: Int = usual_effo
   }
 
   var best = List<Found>()
-  for entry in shortlist.entries {
+  for at, entry in shortlist.entries {
+    invariant best.size == at and every i in 0..at { best[i].score == shortlist.entries[i].score }
+
     pattern = Pattern(entry.mounting, limits, entry.repeats, around_the_wheel(entry)) catch fault {
       panic("the search broke a rule: {fault}")
     }
@@ -72,7 +80,7 @@ pub fn find(wheel: Wheel, limits: Limits, wanted: Int, allowed: Int = usual_effo
 
 // Offers every way to finish the sector that could earn a place, and leaves the sector as it was.
 fn explore(edit sector: Sector, best_hope: Score, edit shortlist: Shortlist, edit effort: Effort) {
-  claim sector.mounting == old sector.mounting
+  claim sector.mounting == old sector.mounting and shortlist.capacity == old shortlist.capacity
   claim if (old shortlist).is_for(sector.mounting.wheel) { shortlist.is_for(sector.mounting.wheel) }
 
   var promising = List<(Move, Score)>()

@@ -1,5 +1,5 @@
 // The best sectors that the search has found so far.
-import ./score { Laced, Score }
+import ./score { Laced, Score, comes_first }
 import ./wheel { Flange, Mounting, Wheel }
 
 // One sector's spokes, and how they're repeated around the wheel.
@@ -25,9 +25,24 @@ pub fn Entry.new(
   Entry { mounting, repeats, sector, score, spoke_set: by_flange.sorted() }
 }
 
-// The entries are in order, best first. All have the same number of spokes, since a pattern with
-// fewer is usually just one of these with some left out.
-pub type Shortlist { capacity: Int, pub readonly entries: List<Entry> = [] } where capacity >= 1
+pub type Shortlist { pub readonly capacity: Int, pub readonly entries: List<Entry> = [] }
+  where capacity >= 1
+  claim @entries.size <= @capacity
+  // The entries are in order, best first. All have the same number of spokes, since a pattern with
+  // fewer is usually just one of these with some left out.
+  claim is_ranked(@entries)
+  // No two use the same set of spokes.
+  claim @entries.all_distinct(entry => entry.spoke_set)
+
+pub spec fn is_ranked(entries: [Entry]) -> Bool {
+  every j in 0..entries.size {
+    every i in 0..j { may_follow(entries[j].score, entries[i].score) }
+  }
+}
+
+pub spec fn may_follow(later: Score, earlier: Score) -> Bool {
+  later.spokes == earlier.spokes and not comes_first(later, earlier)
+}
 
 pub fn Shortlist.new(capacity: Int) -> Shortlist { Shortlist { capacity } }
 
@@ -51,12 +66,30 @@ pub fn Shortlist.offer(edit self, take entry: Entry) {
   if not @has_room_for(entry.score) { return }
 
   @entries.retain(kept => kept.score.spokes == entry.score.spokes)
+  prove @entries.all_distinct(kept => kept.spoke_set)
   if @entries.find_where(kept => kept.spoke_set == entry.spoke_set) is some(twin) {
     if not entry.score.beats(@entries[twin].score) { return }
+    proof distinct_without(@entries, twin, kept => kept.spoke_set)
     @entries.remove(twin)
   }
 
   place = @entries.find_where(kept => entry.score.beats(kept.score)) else @entries.size
+  prove @entries.all_distinct(kept => kept.spoke_set)
+  prove every kept in @entries { kept.spoke_set != entry.spoke_set }
+  prove is_ranked(@entries)
+  proof insert_keeps_rank(@entries, place, entry)
   @entries.insert(place, entry)
+  prove is_ranked(@entries)
+  prove @entries.all_distinct(kept => kept.spoke_set)
   @entries.truncate(@capacity)
+}
+
+proof fn insert_keeps_rank(entries: [Entry], place: Int, entry: Entry) {
+  require is_ranked(entries), 0 <= place <= entries.size
+  require every kept in entries { kept.score.spokes == entry.score.spokes }
+  require every i in 0..place { not comes_first(entry.score, entries[i].score) }
+  require place == entries.size or comes_first(entry.score, entries[place].score)
+  claim is_ranked(entries[..place] + [entry] + entries[place..])
+
+  prove every i in place..entries.size { may_follow(entries[i].score, entry.score) }
 }
