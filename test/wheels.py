@@ -8,20 +8,25 @@ import itertools
 import os
 import re
 import subprocess
-from collections import Counter, defaultdict
+from collections import Counter, defaultdict, namedtuple
 from fractions import Fraction
 
 SPOKE = re.compile(r"^ +(\d+)  (left|right) +(\d+)  (\w+) +([\d/]+)  ([LR]\d+)$", re.M)
 GROUP = re.compile(r"^([LR]\d+) +(left|right) +(\d+) +([\d/]+) +(\S+) +(\S+)  ([\d ]+)$", re.M)
+COMPARISON = re.compile(r"^Pattern +Spokes +Repeats +Groups +Gap +Same flange +Same lean +Degrees\n((?:.+\n)*)", re.M)
 HALF = Fraction(1, 2)
+
+Spoke = namedtuple("Spoke", "rim_hole flange angle")
+Summary = namedtuple("Summary", "spokes repeats groups gap same_flange same_lean least most spoke_set")
 
 
 def check_pattern(text, hub, rim, offset, least, most, staggered):
+    """Checks one pattern's tables, and returns what the comparison should say of it."""
     count, repeats = map(int, re.match(r"(\d+) spokes, repeating (\d+) times", text).groups())
     twist = re.search(r"hub hole 1 is (?:in line|([\d/]+) turn)", text)[1]
     first_hole = {"left": Fraction(twist or 0), "right": Fraction(twist or 0) + offset}
 
-    ends, angles, groups = [], defaultdict(list), defaultdict(list)
+    spokes, ends, angles, groups = [], [], defaultdict(list), defaultdict(list)
     for rim_hole, flange, hub_hole, lean, turn, group in SPOKE.findall(text):
         rim_end = Fraction(int(rim_hole) - 1, rim)
         hub_end = (first_hole[flange] + Fraction(int(hub_hole) - 1, hub // 2)) % 1
@@ -30,6 +35,7 @@ def check_pattern(text, hub, rim, offset, least, most, staggered):
         assert abs(angle) == Fraction(turn) and least <= 360 * abs(angle) <= most
         assert lean == ("forward" if angle > 0 else "backward" if angle < 0 else "radial")
         assert not staggered or (int(rim_hole) % 2 == 1) == (flange == "left")
+        spokes.append(Spoke(int(rim_hole), flange, angle))
         ends.append((flange, hub_end, rim_end))
         angles[flange].append(angle)
         groups[group].append((flange, abs(angle), rim_hole))
@@ -61,7 +67,45 @@ def check_pattern(text, hub, rim, offset, least, most, staggered):
         check_decimal(degrees, 360 * Fraction(turn))
         check_decimal(crosses, hub // 2 * Fraction(turn))
     assert listed == groups
-    return count
+    return summarize(sorted(spokes), rim, repeats)
+
+
+def summarize(spokes, rim, repeats):
+    """Follows the words of the printed key, around the whole rim."""
+    flanges = [[spoke.angle for spoke in spokes if spoke.flange == side] for side in ("left", "right")]
+    sizes = [abs(spoke.angle) for spoke in spokes]
+    return Summary(
+        spokes=len(spokes),
+        repeats=repeats,
+        groups=len({(spoke.flange, abs(spoke.angle)) for spoke in spokes}),
+        gap=max((b.rim_hole - a.rim_hole - 1) % rim for a, b in neighbours(spokes)),
+        same_flange=sum(a.flange == b.flange for a, b in neighbours(spokes)),
+        same_lean=sum(a * b > 0 for angles in flanges for a, b in neighbours(angles)),
+        least=min(sizes),
+        most=max(sizes),
+        spoke_set=frozenset(tuple(sorted(angles)) for angles in flanges),
+    )
+
+
+def neighbours(ring):
+    return zip(ring, ring[1:] + ring[:1])
+
+
+def check_comparison(text, summaries):
+    rows = COMPARISON.search(text)[1].splitlines()
+    assert len(rows) == len(summaries)
+    for number, (row, summary) in enumerate(zip(rows, summaries), 1):
+        *counts, degrees = row.split(maxsplit=7)
+        assert list(map(int, counts)) == [number, *summary[:6]], row
+        shown, exact = degrees.split(" to "), sorted({summary.least, summary.most})
+        assert len(shown) == len(exact), row
+        for decimal, angle in zip(shown, exact):
+            check_decimal(decimal, 360 * angle)
+
+    # They're in the order that NOTES.md gives, and no two use the same set of spokes.
+    ranks = [(s.gap, s.same_flange, s.same_lean, s.most - s.least, -s.repeats) for s in summaries]
+    assert ranks == sorted(ranks)
+    assert len({summary.spoke_set for summary in summaries}) == len(summaries)
 
 
 def point(turn):
@@ -73,18 +117,22 @@ def check_decimal(text, exact):
     assert error <= Fraction(1, 2000) and text.startswith("~") == (error > 0)
 
 
-def lace(hub, rim, least, most, offset=None, staggered=False):
+def lace(hub, rim, least, most, offset=None, staggered=False, wanted=None):
     """Checks every pattern that's printed, and returns how many spokes they have."""
     offset = Fraction(1, hub) if offset is None else offset
     arguments = f"--hub {hub} --rim {rim} --min-angle {least} --max-angle {most} --offset {offset}"
     arguments += " --staggered" if staggered else ""
+    arguments += f" --patterns {wanted}" if wanted else ""
     print(arguments, flush=True)
     run = subprocess.run([os.environ["PROGRAM"], *arguments.split()], capture_output=True, text=True)
     assert run.returncode == 0, run.stderr
     assert "missed a pattern with more spokes" not in run.stdout
 
     patterns = re.split(r"^Pattern \d+: ", run.stdout, flags=re.M)[1:]
-    [count] = {check_pattern(text, hub, rim, offset, least, most, staggered) for text in patterns}
+    summaries = [check_pattern(text, hub, rim, offset, least, most, staggered) for text in patterns]
+    check_comparison(run.stdout, summaries)
+    assert len(patterns) == wanted if wanted else len(patterns) <= 3
+    [count] = {summary.spokes for summary in summaries}
     return count
 
 
@@ -93,6 +141,10 @@ for hub, rim in itertools.product((24, 28, 32, 36, 40, 48), repeat=2):
 
 for steps in range(8):
     lace(36, 24, 0, 75, offset=Fraction(steps, 144))
+
+# Long lists reach the uneven patterns, in which the comparison's columns differ.
+for hub, rim in ((36, 24), (24, 36), (20, 32), (36, 27)):
+    lace(hub, rim, 0, 100, wanted=40)
 
 assert lace(36, 27, 30, 80) == 24
 assert lace(1000, 1000, 0, 179) == 1000
