@@ -5,6 +5,7 @@ This shares no code with the program. It covers the usual sizes, and the largest
 """
 import cmath
 import itertools
+import math
 import os
 import re
 import subprocess
@@ -13,18 +14,25 @@ from fractions import Fraction
 
 SPOKE = re.compile(r"^ +(\d+)  (left|right) +(\d+)  (\w+) +([\d/]+)  ([LR]\d+)$", re.M)
 GROUP = re.compile(r"^([LR]\d+) +(left|right) +(\d+) +([\d/]+) +(\S+) +(\S+)  ([\d ]+)$", re.M)
-COMPARISON = re.compile(r"^Pattern +Spokes +Repeats +Groups +Gap +Same flange +Same lean +Degrees\n((?:.+\n)*)", re.M)
+COMPARISON = re.compile(
+    r"^Pattern +Spokes +Repeats +Groups +Gap +Same flange +Same lean +Degrees\n((?:.+\n)*)", re.M
+)
 HALF = Fraction(1, 2)
+CAUTION = "are geometry only. Their strength and their spokes' clearance are\nunknown"
 
 Spoke = namedtuple("Spoke", "rim_hole flange angle")
-Summary = namedtuple("Summary", "spokes repeats groups gap same_flange same_lean least most spoke_set")
+Summary = namedtuple(
+    "Summary", "spokes repeats groups gap same_flange same_lean least most spoke_set"
+)
 
 
 def check_pattern(text, hub, rim, offset, least, most, staggered):
     """Checks one pattern's tables, and returns what the comparison should say of it."""
-    count, repeats = map(int, re.match(r"(\d+) spokes, repeating (\d+) times", text).groups())
-    twist = re.search(r"hub hole 1 is (?:in line|([\d/]+) turn)", text)[1]
-    first_hole = {"left": Fraction(twist or 0), "right": Fraction(twist or 0) + offset}
+    title = re.match(r"(\d+) spokes, repeating (\d+) times \(every (\d+) rim holes\)\n", text)
+    count, repeats, sector_holes = map(int, title.groups())
+    place = re.search(r"left hub hole 1 is (?:in line with|(.*) clockwise from) rim", text)[1]
+    [twist] = read_angles(place) if place else [0]
+    first_hole = {"left": twist, "right": twist + offset}
 
     spokes, ends, angles, groups = [], [], defaultdict(list), defaultdict(list)
     for rim_hole, flange, hub_hole, lean, turn, group in SPOKE.findall(text):
@@ -40,10 +48,15 @@ def check_pattern(text, hub, rim, offset, least, most, staggered):
         angles[flange].append(angle)
         groups[group].append((flange, abs(angle), rim_hole))
 
+    # Each rim hole has one row, which is a spoke's or says that it's empty.
+    rows = text.partition("\nRim hole ")[2].strip().splitlines()[1:]
+    assert [int(row.split()[0]) for row in rows] == list(range(1, rim + 1))
+    assert all(SPOKE.match(row) or row.split()[1:] == ["empty"] for row in rows)
+
     # No hole takes two spokes, and the pattern repeats.
     assert count == len({end[:2] for end in ends}) == len({end[2] for end in ends}) == len(ends)
     sector = Fraction(1, repeats)
-    assert repeats >= 2
+    assert repeats >= 2 and repeats * sector_holes == rim
     assert {(flange, (a + sector) % 1, (b + sector) % 1) for flange, a, b in ends} == set(ends)
 
     for flange in ("left", "right"):
@@ -62,17 +75,24 @@ def check_pattern(text, hub, rim, offset, least, most, staggered):
 
     listed = {}
     for name, flange, size, turn, degrees, crosses, holes in GROUP.findall(text):
+        assert name not in listed and name[0] == flange[0].upper()
         listed[name] = [(flange, Fraction(turn), hole) for hole in holes.split()]
         assert len(listed[name]) == int(size)
         check_decimal(degrees, 360 * Fraction(turn))
         check_decimal(crosses, hub // 2 * Fraction(turn))
     assert listed == groups
-    return summarize(sorted(spokes), rim, repeats)
+
+    summary = summarize(spokes, rim, repeats)
+    assert len(listed) == summary.groups
+    for flange in ("left", "right"):
+        assert (f"Note: every {flange} spoke is radial" in text) == (not any(angles[flange]))
+    assert ("Note: spokes at a quarter turn" in text) == (summary.most >= Fraction(1, 4))
+    return summary
 
 
 def summarize(spokes, rim, repeats):
     """Follows the words of the printed key, around the whole rim."""
-    flanges = [[spoke.angle for spoke in spokes if spoke.flange == side] for side in ("left", "right")]
+    flanges = [[s.angle for s in spokes if s.flange == side] for side in ("left", "right")]
     sizes = [abs(spoke.angle) for spoke in spokes]
     return Summary(
         spokes=len(spokes),
@@ -108,6 +128,30 @@ def check_comparison(text, summaries):
     assert len({summary.spoke_set for summary in summaries}) == len(summaries)
 
 
+def check_heading(text, hub, rim, offset, least, most, staggered):
+    heading = dict(re.findall(r"^(.+): +(.+)$", text.partition("\n\n")[0], re.M))
+    drilling, rim_side = ("staggered", rim // 2) if staggered else ("centre-drilled", rim)
+    assert heading["Hub"] == f"{hub} holes, {hub // 2} on each flange"
+    assert heading["Rim"].startswith(f"{rim} holes, {drilling}")
+    assert read_angles(heading["Flange offset"]) == [offset]
+    assert read_angles(heading["Spoke angles"]) == [Fraction(least, 360), Fraction(most, 360)]
+    assert heading["Shared symmetry"] == f"{math.gcd(hub // 2, rim_side)}-fold"
+
+
+def read_angles(text):
+    """Returns each angle that's written in both ways, and checks that they agree."""
+    found = re.findall(r"([\d/]+) turn \((\S+) deg\)", text)
+    for turn, degrees in found:
+        check_decimal(degrees, 360 * Fraction(turn))
+    return [Fraction(turn) for turn, _ in found]
+
+
+def check_no_strength_is_claimed(text):
+    before, caution, after = text.partition(CAUTION)
+    assert caution
+    assert not re.search(r"test|streng|strong|safe|prove|certif|rated", before + after, re.I)
+
+
 def point(turn):
     return cmath.exp(2j * cmath.pi * turn)
 
@@ -119,14 +163,18 @@ def check_decimal(text, exact):
 
 def lace(hub, rim, least, most, offset=None, staggered=False, wanted=None):
     """Checks every pattern that's printed, and returns how many spokes they have."""
-    offset = Fraction(1, hub) if offset is None else offset
-    arguments = f"--hub {hub} --rim {rim} --min-angle {least} --max-angle {most} --offset {offset}"
+    arguments = f"--hub {hub} --rim {rim} --min-angle {least} --max-angle {most}"
+    arguments += "" if offset is None else f" --offset {offset}"
     arguments += " --staggered" if staggered else ""
     arguments += f" --patterns {wanted}" if wanted else ""
     print(arguments, flush=True)
     run = subprocess.run([os.environ["PROGRAM"], *arguments.split()], capture_output=True, text=True)
     assert run.returncode == 0, run.stderr
     assert "missed a pattern with more spokes" not in run.stdout
+
+    offset = Fraction(1, hub) if offset is None else offset
+    check_heading(run.stdout, hub, rim, offset, least, most, staggered)
+    check_no_strength_is_claimed(run.stdout)
 
     patterns = re.split(r"^Pattern \d+: ", run.stdout, flags=re.M)[1:]
     summaries = [check_pattern(text, hub, rim, offset, least, most, staggered) for text in patterns]
@@ -145,6 +193,10 @@ for steps in range(8):
 # Long lists reach the uneven patterns, in which the comparison's columns differ.
 for hub, rim in ((36, 24), (24, 36), (20, 32), (36, 27)):
     lace(hub, rim, 0, 100, wanted=40)
+
+# One flange is all radial, and then both.
+lace(24, 12, 0, 20)
+lace(24, 24, 0, 20)
 
 assert lace(36, 27, 30, 80) == 24
 assert lace(1000, 1000, 0, 179) == 1000
