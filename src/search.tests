@@ -246,10 +246,8 @@ test "and for parts of the sizes on a workshop's shelves" {
   expect_best_in_order(question(hub, rim, 2, 40, 80), longest: 30)
 }
 
-test "wherever the search stops, it owns up to all that it missed" {
-  set_time_limit(120s)
-  (hub, rim) = each((20, 24), (24, 20), (28, 16), (36, 32))
-  asked = question(hub, rim, 2, 40, 80)
+// Asks with more and more effort, and returns each thing that the search said it had missed.
+fn expect_honest_stops(asked: Question) -> Set<Missed> {
   in_order = asked.best_ranks().values().sorted()
   var reported = Set<Missed>()
   for doublings in 0..28 {
@@ -263,7 +261,21 @@ test "wherever the search stops, it owns up to all that it missed" {
     }
   }
 
-  expect reported.size == 3
+  reported
+}
+
+test "wherever the search stops, it owns up to all that it missed" {
+  set_time_limit(120s)
+  (hub, rim) = each((20, 24), (24, 20), (28, 16), (36, 32))
+  expect expect_honest_stops(question(hub, rim, 2, 40, 80)).size == 3
+}
+
+// On some of these, the sector that's cut short isn't the last, or its first find is a poor one.
+test "and owns up on small wheels with odd offsets and narrow limits" {
+  set_time_limit(120s)
+  (least, most) = each((0, 30), (0, 60), (20, 70), (45, 100))
+  asked = question(each(8, 12, 16, 20), each(10, 12, 16, 18), each(0..4), least, most)
+  expect expect_honest_stops(asked).has(:nothing)
 }
 
 type Repeats = Int where 2 <= it <= 8
