@@ -26,6 +26,7 @@
   a staggered rim's. The two counts may be equal.
 - The offset is less than the angle between a flange's holes, which also catches most distances that
   are typed by mistake. A spoke angle is less than half a turn.
+- An angle in degrees has at most 16 decimals. A longer one is refused, and not rounded.
 - An offset is never rounded. If it allows no exact balance, the message gives the step that it has to
   be a multiple of.
 - A pattern may repeat by any common divisor of a flange's hole count and the rim's, and not only the

@@ -72,6 +72,22 @@ test "says why there's no pattern" with scenarios {
   })
 }
 
+test "a limit that a spoke misses by a hair still rules it out" with scenarios {
+  with_tool(() => {
+    three_cross = "--hub 36 --rim 36"
+    expect run_command("{three_cross} --min-angle 60 --max-angle 60").exit_code == 0
+    for limits in [
+      "--min-angle 59 --max-angle 59.9999999999999999",
+      "--min-angle 60.0000000000000001 --max-angle 61",
+      "--min-angle 59 --max-angle 1000000000000000000/6000000000000000001",
+    ] {
+      outcome = run_command("{three_cross} {limits}")
+      expect outcome.exit_code == 1 and outcome.stdout == ""
+      expect outcome.stderr.contains("no pattern has all its spokes from")
+    }
+  })
+}
+
 test "a wheel that can't exist is refused" with scenarios {
   with_tool(() => {
     angles = "--min-angle 40 --max-angle 80"

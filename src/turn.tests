@@ -7,6 +7,28 @@ test "degrees and fractions are read exactly" {
   expect Turn.read("51.428571") != Turn(1, 7)
 }
 
+type WholeDegrees = Int where 0 <= it < 360
+type Digit = Int where 0 <= it <= 9
+
+test "degrees are read to their last digit, or else refused" (
+  whole: WholeDegrees,
+  digits: List<Digit>,
+) {
+  text = "{whole}.{digits.map(digit => "{digit}").join("")}"
+  if digits.size > 16 {
+    expect Turn.read(text) is none
+    return
+  }
+
+  var numerator: Int = whole, denominator = 360
+  for digit in digits {
+    numerator = 10 * numerator + digit
+    denominator *= 10
+  }
+
+  expect Turn.read(text) == Turn(numerator, denominator)
+}
+
 test "anything else is refused" {
   expect Turn.read(each("", ".", "-5", "+5", "360", "1/1", "1/0", "0/0", "1/", "/2", "1.5/8"))
     is none

@@ -27,5 +27,10 @@ expect_text err 'no common divisor'
 expect_exit 2 "$PROGRAM" --hub 35 --rim 24 --min-angle 40 --max-angle 80
 expect_text err 'even number'
 
+# A table that was cut short mustn't pass for a whole one.
+to_full_disk() { "$@" > /dev/full; }
+expect_exit 3 to_full_disk "$PROGRAM" --hub 36 --rim 24 --min-angle 40 --max-angle 80
+expect_text err 'the output is incomplete'
+
 expect_exit 0 "$PROGRAM" --help
 expect_text out usage
