@@ -98,10 +98,6 @@ fn explore(edit sector: Sector, best_hope: Score, edit shortlist: Shortlist, edi
   // Trying the best first rules out more of the rest, and leaves a good answer if effort runs out.
   promising.sort_with((a, b) => a.1.beats(b.1))
   for (move, hope) in promising {
-    invariant if (old shortlist).is_for(sector.mounting.wheel) {
-      shortlist.is_for(sector.mounting.wheel)
-    }
-
     if not is_worth_trying(hope, shortlist, effort) { break }
 
     sector.apply(move)

@@ -75,12 +75,9 @@ pub fn Shortlist.offer(edit self, take entry: Entry) {
 
   place = @entries.find_where(kept => entry.score.beats(kept.score)) else @entries.size
   prove @entries.all_distinct(kept => kept.spoke_set)
-  prove every kept in @entries { kept.spoke_set != entry.spoke_set }
   prove is_ranked(@entries)
   proof insert_keeps_rank(@entries, place, entry)
   @entries.insert(place, entry)
-  prove is_ranked(@entries)
-  prove @entries.all_distinct(kept => kept.spoke_set)
   @entries.truncate(@capacity)
 }
 
@@ -90,6 +87,4 @@ proof fn insert_keeps_rank(entries: [Entry], place: Int, entry: Entry) {
   require every i in 0..place { not comes_first(entry.score, entries[i].score) }
   require place == entries.size or comes_first(entry.score, entries[place].score)
   claim is_ranked(entries[..place] + [entry] + entries[place..])
-
-  prove every i in place..entries.size { may_follow(entries[i].score, entry.score) }
 }

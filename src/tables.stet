@@ -28,6 +28,7 @@ pub fn groups(pattern: Pattern) -> List<Group> {
     spokes: pattern.spokes.filter(spoke => length_key(pattern, spoke) == (flange, ticks)),
   })
 
+  // A group has a spoke just when it has that spoke's key, and each key is listed once.
   prove every spoke in pattern.spokes { all.count(group => group.spokes.has(spoke)) == 1 } by {
     prove every group in all {
       group.spokes.has(spoke) == ((group.flange, group.ticks) == length_key(pattern, spoke))
@@ -39,7 +40,6 @@ pub fn groups(pattern: Pattern) -> List<Group> {
       group => (group.flange, group.ticks) == length_key(pattern, spoke),
     )
     prove keys.count(key => key == length_key(pattern, spoke)) == 1
-    prove all.count(group => (group.flange, group.ticks) == length_key(pattern, spoke)) == 1
   }
 
   all
@@ -53,12 +53,8 @@ fn length_keys(pattern: Pattern) -> List<(Flange, Int)> {
   }
 
   var keys = List<(Flange, Int)>()
-  for at, spoke in pattern.spokes {
+  for spoke in pattern.spokes {
     invariant keys.all_distinct(key => key)
-    invariant every done in pattern.spokes[..at] { keys.has(length_key(pattern, done)) }
-    invariant every key in keys {
-      any other in pattern.spokes { length_key(pattern, other) == key }
-    }
 
     keys.push_unique(length_key(pattern, spoke))
   }

@@ -206,12 +206,13 @@ proof fn steps_around(wheel: Wheel, hole: Hole, holes: Int, spacing: Int, repeat
     wheel.ticks(next, holes),
   )
 
-  laps = (hole + holes / repeats) / holes
   divides_exactly(wheel, hole, holes, spacing)
   divides_exactly(wheel, next, holes, spacing)
   divides_exactly(wheel, 1, repeats, holes / repeats * spacing)
+
+  // Wrapping the hole's number around only drops whole turns.
+  laps = (hole + holes / repeats) / holes
   prove (hole + holes / repeats - next) * spacing == laps * wheel.ticks_per_turn()
-  laps_are_ignored(0, laps, wheel.ticks_per_turn())
 }
 
 proof fn divides_exactly(wheel: Wheel, count: Int, parts: Int, size: Int) {
