@@ -53,14 +53,27 @@ pattern that breaks one of these gets past the check, which would stop the progr
 - Both flanges have spokes, and the same number.
 - On a staggered rim, every spoke goes to the flange that its hole faces.
 
-**Proved:** angles are compared with the limits exactly, a spoke has the same angle in every repeat,
-and a group holds exactly the spokes with its flange and angle. The search's patterns are for the
-wheel and the limits that it was given.
+**Proved,** for every run that isn't stopped by such a check:
+- A spoke's angle is exactly the one between its two holes, for evenly spaced holes and the given
+  offset. It's compared with the limits without rounding.
+- A repeat turns both ends of a spoke by exactly one sector, which keeps its angle.
+- Each spoke is in exactly one group. A group holds exactly the spokes with its flange and angle, and
+  none is empty or listed twice.
+- The lacing table has a row for each rim hole. Each spoke's row gives its rim hole, flange, hub hole
+  and lean, and every other row says "empty". This stops at the table's cells: its Turn and Group
+  columns, and laying it out as text, are only tested.
+- The search's patterns are for the wheel and the limits that it was given. There are no more than
+  were asked for, and they're in the order of their scores (spokes, Gap, Same flange, Same lean and
+  range of angles). Working out a pattern's score is only tested.
 
 **Only tested:**
-- Reading the command line, working out a spoke's angle from its holes, and the printed text. A
-  separate script rechecks the printed tables from their hole numbers, for wheels of up to 1,000
-  holes, and that equal tensions would neither pull the hub aside nor wind it up.
-- That no pattern has more spokes, and that there's none when it says so. Small wheels are compared
-  with trying every lacing.
-- The order of the patterns, and that no answer calls one strength-tested.
+- That the patterns listed are the best, that there's none when it says so, that a tie goes to the
+  most repeats, and that no two use the same set of spokes. A model that ranks every lacing gives the
+  same lists, on small wheels and on ten pairs of parts with up to 36 holes. On the small ones, a
+  second and plainer model agrees on the number of spokes. On larger wheels, nothing independent
+  shows that a better pattern wasn't missed.
+- That a search which stops early says what it may have missed. This is compared with the same model.
+- Reading the command line, and the printed text. For wheels of up to 1,000 holes, a separate script
+  rechecks the heading, the comparison, the order, the notes and each pattern's tables from the hole
+  numbers, and that equal tensions would neither pull the hub aside nor wind it up.
+- That every answer has its caution, and that none calls a pattern strength-tested.
