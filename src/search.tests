@@ -1,3 +1,4 @@
+import tasks
 import ./ranking { Question, Rank, SpokeSet }
 import ./turn { Turn }
 
@@ -307,4 +308,27 @@ test "the best are found at every offset, and none between the steps" {
   set_time_limit(120s)
   (hub, rim) = each((12, 16), (16, 12), (12, 18))
   expect_best_in_order(Question { ..question(hub, rim, 0, 0, 100), offset: each(0..4 * rim) })
+}
+
+type ManyRepeats = Int where 2 <= it <= 60
+type FewHoles = Int where 1 <= it <= 4
+type Wanted = Int where it >= 1
+
+// The time must follow the effort that's allowed, however many spokes, sectors and patterns the
+// question offers. A test measures CPU time in steps, so the machine's speed doesn't matter.
+test "a little effort takes little time, whatever is asked" (
+  repeats: ManyRepeats,
+  flange_sector: FewHoles,
+  rim_sector: FewHoles,
+  steps: u8,
+  a: AnyDegrees,
+  b: AnyDegrees,
+  wanted: Wanted,
+) {
+  set_time_limit(120s)
+  (flange_holes, rim_holes) = (repeats * flange_sector, repeats * rim_sector)
+  offset = 2 * flange_holes.gcd(rim_holes) * steps % (4 * rim_holes)
+  asked = Question { ..question(2 * flange_holes, rim_holes, 0, min(a, b), max(a, b)), offset }
+  limits = tasks.Limits { cpu: :total(3s) }
+  expect tasks.isolated(limits, () => ask(asked, wanted, allowed: 3_000_000).missed) succeeds
 }
