@@ -38,5 +38,6 @@
 - Patterns that use the same set of spokes count as one, even with the flanges swapped.
 - The two flanges never share a group, since a hub's sides can differ in size.
 - A pattern gets a note if a flange is all radial, or a spoke is at a quarter turn or more.
-- The search does a fixed amount of work at most. If it stops early, the answer says whether it may
+- The search does a fixed amount of work for each question at most: a few seconds' worth for real
+  parts, and about half a minute's for the largest. If it stops early, the answer says whether it may
   have missed more spokes, or only a more even pattern.

@@ -1,33 +1,18 @@
 // Finds the best patterns for a wheel, by a branch-and-bound search of one sector at a time.
+import ./effort { Effort, Missed }
 import ./pattern { Limits, Pattern }
 import ./score { Score }
 import ./sector { Move, Sector }
 import ./shortlist { Entry, Shortlist, may_follow }
 import ./wheel { Spoke, Wheel }
 
-// The work allowed for each size of sector at each mounting, counted in rim holes looked at. It
-// isn't a time, so that the same question always gets the same answer.
-const usual_effort = 100_000_000
+// The steps allowed for one question, which take a few seconds on a real wheel. The largest wheels
+// need more, just to be laced once.
+fn usual_effort(wheel: Wheel) -> Int { 2_000_000_000 + 6000 * wheel.hub_holes * wheel.rim_holes }
 
 pub data Found { pattern: Pattern, score: Score }
 
-// What the search may have missed, from least to most.
-pub type Missed = nothing | more_even | more_spokes
-
 pub data Findings { best: List<Found>, missed: Missed }
-
-// Evenness gets only the first tenth of the effort, and the rest is kept for finding more spokes.
-type Effort { allowed: Int, spent: Int = 0 }
-
-fn Effort.missed(self) -> Missed {
-  if @spent >= @allowed {
-    :more_spokes
-  } else if @spent >= @allowed / 10 {
-    :more_even
-  } else {
-    :nothing
-  }
-}
 
 fn is_worth_trying(hope: Score, shortlist: Shortlist, effort: Effort) -> Bool {
   match effort.missed() {
@@ -37,8 +22,8 @@ fn is_worth_trying(hope: Score, shortlist: Shortlist, effort: Effort) -> Bool {
   }
 }
 
-// Returns up to `wanted` patterns, best first.
-pub fn find(wheel: Wheel, limits: Limits, wanted: Int, allowed: Int = usual_effort) -> Findings {
+// Returns up to `wanted` patterns, best first. `allowed` replaces the usual effort.
+pub fn find(wheel: Wheel, limits: Limits, wanted: Int, allowed: Int? = none) -> Findings {
   // The patterns are for the wheel and the limits that were asked about.
   claim every found in result.best {
     found.pattern.mounting.wheel == wheel and found.pattern.limits == limits
@@ -51,16 +36,23 @@ pub fn find(wheel: Wheel, limits: Limits, wanted: Int, allowed: Int = usual_effo
   }
 
   var shortlist = Shortlist(wanted), missed = Missed.nothing
+  var steps_left = allowed else usual_effort(wheel)
+  var searches_left = wheel.repeat_counts().size * wheel.mountings().size
 
   // The smallest sectors come first, so that a tie goes to the pattern that repeats more often.
   for repeats in wheel.repeat_counts() {
     invariant shortlist.is_for(wheel) and shortlist.capacity == wanted
 
     for mounting in wheel.mountings() {
-      var sector = Sector(mounting, limits, repeats), effort = Effort { allowed }
-      hope = sector.best_hope() else continue
-      explore(edit sector, hope, edit shortlist, edit effort)
-      if Int(effort.missed()) > Int(missed) { missed = effort.missed() }
+      // Each search gets an equal share of what's left, so large sectors get what small ones spare.
+      var sector = Sector(mounting, limits, repeats), effort = Effort(steps_left / searches_left)
+      if sector.best_hope(edit effort) is some(hope) {
+        explore(edit sector, hope, edit shortlist, edit effort)
+        if Int(effort.missed()) > Int(missed) { missed = effort.missed() }
+      }
+
+      steps_left -= effort.spent
+      searches_left -= 1
     }
   }
 
@@ -83,12 +75,14 @@ fn explore(edit sector: Sector, best_hope: Score, edit shortlist: Shortlist, edi
   claim sector.mounting == old sector.mounting and shortlist.capacity == old shortlist.capacity
   claim if (old shortlist).is_for(sector.mounting.wheel) { shortlist.is_for(sector.mounting.wheel) }
 
+  // Even listing the moves takes effort.
+  if not is_worth_trying(best_hope, shortlist, effort) { return }
+
   var promising = List<(Move, Score)>()
-  for move in sector.moves() {
+  for move in sector.moves(edit effort) {
     if not is_worth_trying(best_hope, shortlist, effort) { return }
-    effort.spent += sector.slots.size
     sector.apply(move)
-    if sector.best_hope() is some(hope) and is_worth_trying(hope, shortlist, effort) {
+    if sector.best_hope(edit effort) is some(hope) and is_worth_trying(hope, shortlist, effort) {
       promising.push((move, hope))
     }
 
@@ -102,7 +96,7 @@ fn explore(edit sector: Sector, best_hope: Score, edit shortlist: Shortlist, edi
 
     sector.apply(move)
     if move is not :skip(_) and sector.is_pattern() {
-      effort.spent += shortlist.entries.size
+      effort.spend(sector.mounting.wheel.rim_holes + shortlist.entries.size)
       shortlist.offer(entry_for(sector))
     }
 

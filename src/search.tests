@@ -26,7 +26,7 @@ test "the commonest mismatches fill the smaller part" {
 }
 
 test "a search that runs out of effort says so, and keeps what it found" {
-  findings = find(usual(36, 32), degrees(40, 80), 3, allowed: 500)
+  findings = find(usual(36, 32), degrees(40, 80), 3, allowed: 6000)
   expect findings.missed == :more_spokes and not findings.best.is_empty()
 }
 
@@ -37,7 +37,7 @@ test "with little effort, evenness is given up before spokes are" {
 
 // Only one flange has a radial spoke here, so each takes 4 pairs in a sector of 19 rim holes.
 test "effort isn't spent below a lone radial spoke, or a hole whose partner was skipped" {
-  findings = find(usual(40, 38), degrees(0, 179), 1, allowed: 20_000)
+  findings = find(usual(40, 38), degrees(0, 179), 1, allowed: 100_000)
   expect findings.best[0].pattern.spokes.size == 32
 }
 
@@ -165,7 +165,7 @@ fn question(hub: Int, rim: Int, quarters: Int, least: Int, most: Int) -> Questio
   }
 }
 
-fn ask(asked: Question, wanted: Int, allowed: Int) -> Findings {
+fn ask(asked: Question, wanted: Int, allowed: Int?) -> Findings {
   wheel = Wheel {
     hub_holes: 2 * asked.flange_holes,
     rim_holes: asked.rim_holes,
@@ -202,7 +202,7 @@ fn expect_best_in_order(asked: Question, longest: Int = 1_000_000) {
   in_order = best.values().sorted()
   for wanted in [1, 2, 3, 10, longest] {
     // A long list leaves little to prune, which can take more than the usual effort.
-    findings = ask(asked, wanted, if wanted == longest { Int.max_value() } else { usual_effort })
+    findings = ask(asked, wanted, if wanted == longest { Int.max_value() } else { none })
     listed = ranked(asked, findings)
     expect findings.missed == :nothing
     expect listed.map(((_, rank)) => rank) == in_order.first_items(wanted)
@@ -297,7 +297,7 @@ test "a hurried search of a large wheel still lists sound patterns in order" (
   (flange_holes, rim_holes) = (repeats * flange_sector, repeats * rim_sector)
   offset = 2 * flange_holes.gcd(rim_holes) * steps % (4 * rim_holes)
   asked = Question { ..question(2 * flange_holes, rim_holes, 0, min(a, b), max(a, b)), offset }
-  listed = ranked(asked, ask(asked, 5, allowed))
+  listed = ranked(asked, ask(asked, 5, 100 * Int(allowed)))
   ranks = listed.map(((_, rank)) => rank)
   expect ranks.size <= 5 and ranks.is_sorted()
   expect ranks.all(rank => rank.fewer_spokes == ranks[0].fewer_spokes)

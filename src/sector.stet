@@ -2,6 +2,7 @@
 //
 // A sector is the first holes of the rim. Its spokes may come from any hub hole, but hub holes that
 // are a whole number of sectors apart count as one, since the repeats take them all.
+import ./effort { Effort }
 import ./pattern { Limits }
 import ./score { Laced, Score, Slot }
 import ./wheel { Flange, Hole, Mounting, Spoke }
@@ -75,19 +76,19 @@ fn are_apart(a: Spoke, b: Spoke, hub_holes: Int) -> Bool {
 }
 
 // Lists the ways to decide the first open rim hole.
-pub fn Sector.moves(self) -> List<Move> {
+pub fn Sector.moves(self, edit effort: Effort) -> List<Move> {
   hole = @slots.find_where(slot => slot is :open) else return []
   var moves = List<Move>()
   for side in @sides {
     for first in side.by_rim_hole[hole] {
-      if not @fits(first) { continue }
+      if not @fits(first, edit effort) { continue }
       if first.angle == 0 {
         moves.push(:radial(first))
         continue
       }
 
       for second in side.opposites(first) {
-        if are_apart(first.spoke, second.spoke, side.is_taken.size) and @fits(second) {
+        if are_apart(first.spoke, second.spoke, side.is_taken.size) and @fits(second, edit effort) {
           moves.push(:pair(first, second))
         }
       }
@@ -99,14 +100,16 @@ pub fn Sector.moves(self) -> List<Move> {
 
 // Both holes have to be free. Spokes with the same angle also have to be added in the rim's order,
 // or a sector would be reached once for each way of pairing them.
-fn Sector.fits(self, choice: Laced) -> Bool {
+fn Sector.fits(self, choice: Laced, edit effort: Effort) -> Bool {
   spoke = choice.spoke
-  @has_free_holes(spoke) and not @slots[spoke.rim_hole..].any(slot => {
+  @has_free_holes(spoke, edit effort) and not @slots[spoke.rim_hole..].any(slot => {
+    effort.spend(1)
     slot is :laced(later) and later.angle == choice.angle and later.spoke.flange == spoke.flange
   })
 }
 
-fn Sector.has_free_holes(self, spoke: Spoke) -> Bool {
+fn Sector.has_free_holes(self, spoke: Spoke, edit effort: Effort) -> Bool {
+  effort.spend(1)
   is_taken = @sides[Int(spoke.flange)].is_taken
   @slots[spoke.rim_hole] is :open and not is_taken[spoke.hub_hole % is_taken.size]
 }
@@ -145,11 +148,12 @@ pub fn Sector.score(self) -> Score {
 }
 
 // A score that no further moves can beat, or none if they can't lead to a pattern.
-pub fn Sector.best_hope(self) -> Score? {
-  var per_flange = @room_per_flange()
-  if not @can_both_reach(per_flange) { per_flange -= 1 }
-  if per_flange <= 0 or not @can_both_reach(per_flange) { return none }
+pub fn Sector.best_hope(self, edit effort: Effort) -> Score? {
+  var per_flange = @room_per_flange(edit effort)
+  if not @can_both_reach(per_flange, edit effort) { per_flange -= 1 }
+  if per_flange <= 0 or not @can_both_reach(per_flange, edit effort) { return none }
 
+  effort.spend(2 * @slots.size)
   so_far = score.measure(@slots, @repeats)
   spokes = 2 * per_flange
   even_gap = (@slots.size - spokes).ceil_div(spokes)
@@ -157,21 +161,22 @@ pub fn Sector.best_hope(self) -> Score? {
 }
 
 // Spokes come in pairs, so a flange can only gain an odd number if it can still take a radial one.
-fn Sector.can_both_reach(self, per_flange: Int) -> Bool {
+fn Sector.can_both_reach(self, per_flange: Int, edit effort: Effort) -> Bool {
   @sides.all(side => {
     needed = per_flange - side.spokes
-    needed >= 0 and (needed % 2 == 0 or side.radials.any(radial => @fits(radial)))
+    needed >= 0 and (needed % 2 == 0 or side.radials.any(radial => @fits(radial, edit effort)))
   })
 }
 
 // The most spokes that each flange could end up with, going by the holes that can still be used.
-fn Sector.room_per_flange(self) -> Int {
+fn Sector.room_per_flange(self, edit effort: Effort) -> Int {
+  effort.spend(@slots.size)
   var left = @sides[0].spokes, right = @sides[1].spokes, both = left + right
   for hole, slot in @slots {
     if slot is not :open { continue }
 
-    suits_left = @can_use(@sides[0], hole)
-    suits_right = @can_use(@sides[1], hole)
+    suits_left = @can_use(@sides[0], hole, edit effort)
+    suits_right = @can_use(@sides[1], hole, edit effort)
     if suits_left { left += 1 }
     if suits_right { right += 1 }
     if suits_left or suits_right { both += 1 }
@@ -181,9 +186,9 @@ fn Sector.room_per_flange(self) -> Int {
 }
 
 // Whether the flange has a spoke for this rim hole that still fits, and can still be matched.
-fn Sector.can_use(self, side: Side, hole: Int) -> Bool {
+fn Sector.can_use(self, side: Side, hole: Int, edit effort: Effort) -> Bool {
   side.by_rim_hole[hole].any(choice => {
-    @has_free_holes(choice.spoke)
-      and side.opposites(choice).any(other => @has_free_holes(other.spoke))
+    @has_free_holes(choice.spoke, edit effort)
+      and side.opposites(choice).any(other => @has_free_holes(other.spoke, edit effort))
   })
 }

@@ -8,33 +8,36 @@ fn three_cross(repeats: Int) -> Sector {
 }
 
 test "a sector with one hole on each flange can't be balanced" {
+  var effort = Effort(0)
   sector = three_cross(18)
-  expect sector.moves() == [:skip(0)]
-  expect sector.best_hope() is none
+  expect sector.moves(edit effort) == [:skip(0)]
+  expect sector.best_hope(edit effort) is none
 }
 
 test "two pairs fill the sector of an ordinary wheel" {
+  var effort = Effort(0)
   var sector = three_cross(9)
-  expect sector.best_hope()?.spokes == 36
-  sector.apply(sector.moves()[0])
+  expect sector.best_hope(edit effort)?.spokes == 36
+  sector.apply(sector.moves(edit effort)[0])
   expect not sector.is_pattern()
-  sector.apply(sector.moves()[0])
-  expect sector.is_pattern() and sector.moves().is_empty()
+  sector.apply(sector.moves(edit effort)[0])
+  expect sector.is_pattern() and sector.moves(edit effort).is_empty()
   expect sector.spokes().map(laced => laced.spoke.flange) == [:left, :right, :left, :right]
-  expect sector.best_hope() == sector.score()
+  expect sector.best_hope(edit effort) == sector.score()
 }
 
 test "a move can be undone, and never beats an earlier hope" (picks: List<u8>) {
+  var effort = Effort(0)
   wheel = Wheel { hub_holes: 24, rim_holes: 20, offset: Turn(1, 24) }
   var sector = Sector(wheel.mountings()[0], Limits { least: Turn(0, 1), most: Turn(1, 4) }, 2)
   var hopes = List<Score?>()
   for pick in picks {
-    moves = sector.moves()
+    moves = sector.moves(edit effort)
     if moves.is_empty() { break }
 
     move = moves[Int(pick) % moves.size]
     before = copy sector
-    hopes.push(sector.best_hope())
+    hopes.push(sector.best_hope(edit effort))
     sector.apply(move)
     sector.undo(move)
     expect sector == before
