@@ -247,9 +247,11 @@ test "and for parts of the sizes on a workshop's shelves" {
   expect_best_in_order(question(hub, rim, 2, 40, 80), longest: 30)
 }
 
-// Asks with more and more effort, and returns each thing that the search said it had missed.
+// Asks with more and more effort, and returns each thing that the search said it had missed. It
+// can't have missed more spokes once the smaller part is full.
 fn expect_honest_stops(asked: Question) -> Set<Missed> {
   in_order = asked.best_ranks().values().sorted()
+  holes = min(2 * asked.flange_holes, asked.rim_holes)
   var reported = Set<Missed>()
   for doublings in 0..28 {
     findings = ask(asked, 3, allowed: 1 << doublings)
@@ -258,7 +260,7 @@ fn expect_honest_stops(asked: Question) -> Set<Missed> {
     match findings.missed {
       :nothing => expect ranks == in_order.first_items(3)
       :more_even => expect ranks.first()?.fewer_spokes == in_order.first()?.fewer_spokes
-      :more_spokes => {}
+      :more_spokes => expect findings.best.all(found => found.pattern.spokes.size < holes)
     }
   }
 
