@@ -35,7 +35,8 @@ pub fn find(wheel: Wheel, limits: Limits, wanted: Int, allowed: Int? = none) -> 
     every i in 0..j { may_follow(result.best[j].score, result.best[i].score) }
   }
 
-  var shortlist = Shortlist(wanted), missed = Missed.nothing
+  var shortlist = Shortlist(wanted), has_stopped_early = false
+  var untried_spokes = 0  // the most that was hoped for by a search that used up its effort
   var steps_left = allowed else usual_effort(wheel)
   var searches_left = wheel.repeat_counts().size * wheel.mountings().size
 
@@ -48,7 +49,8 @@ pub fn find(wheel: Wheel, limits: Limits, wanted: Int, allowed: Int? = none) -> 
       var sector = Sector(mounting, limits, repeats), effort = Effort(steps_left / searches_left)
       if sector.best_hope(edit effort) is some(hope) {
         explore(edit sector, hope, edit shortlist, edit effort)
-        if Int(effort.missed()) > Int(missed) { missed = effort.missed() }
+        if effort.missed() != :nothing { has_stopped_early = true }
+        if effort.missed() == :more_spokes { untried_spokes = max(untried_spokes, hope.spokes) }
       }
 
       steps_left -= effort.spent
@@ -65,6 +67,14 @@ pub fn find(wheel: Wheel, limits: Limits, wanted: Int, allowed: Int? = none) -> 
     }
 
     best.push(Found { pattern, score: entry.score })
+  }
+
+  missed: Missed = if untried_spokes > shortlist.most_spokes() {
+    :more_spokes
+  } else if has_stopped_early {
+    :more_even
+  } else {
+    :nothing
   }
 
   Findings { best, missed }
