@@ -88,6 +88,19 @@ test "a limit that a spoke misses by a hair still rules it out" with scenarios {
   })
 }
 
+test "an angle with too many decimals is refused for that reason" with scenarios {
+  with_tool(() => {
+    long = "12.85714285714285714285"
+    for angles in [
+      "--offset {long} --min-angle 0 --max-angle 80",
+      "--min-angle {long} --max-angle 80",
+      "--min-angle 0 --max-angle {long}",
+    ] {
+      expect_refusal("--hub 28 --rim 24 {angles}", "at most 16 decimals")
+    }
+  })
+}
+
 test "a wheel that can't exist is refused" with scenarios {
   with_tool(() => {
     angles = "--min-angle 40 --max-angle 80"
