@@ -50,7 +50,7 @@ pub Turn is Shown {
 }
 
 pub Turn is FromText {
-  misfit = "must be less than a turn, in degrees (22.5) or as a fraction of a turn (1/16)"
+  misfit = "must be less than a turn, in degrees with at most 16 decimals (22.5) or as a fraction of a turn (1/16)"
 
   fn read(text: Str) -> Turn? {
     (top, bottom) = text.cut('/')
