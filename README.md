@@ -73,6 +73,8 @@ pattern that breaks one of these gets past the check, which would stop the progr
   second and plainer model agrees on the number of spokes. On larger wheels, nothing independent
   shows that a better pattern wasn't missed.
 - That a search which stops early says what it may have missed. This is compared with the same model.
+  It can happen on ordinary parts, with wide limits or a long list.
+- That the search's time is bounded, on wheels of up to 480 holes.
 - Reading the command line, and the printed text. For wheels of up to 1,000 holes, a separate script
   rechecks the heading, the comparison, the order, the notes and each pattern's tables from the hole
   numbers, and that equal tensions would neither pull the hub aside nor wind it up.
