@@ -101,6 +101,13 @@ test "an angle with too many decimals is refused for that reason" with scenarios
   })
 }
 
+test "an offset that may be in millimetres is refused" with scenarios {
+  with_tool(() => {
+    expect_refusal("--hub 24 --rim 36 --offset 25 --min-angle 40 --max-angle 80", "millimetres")
+    expect_refusal("--hub 36 --rim 24 --offset 35mm --min-angle 40 --max-angle 80", "millimetres")
+  })
+}
+
 test "a wheel that can't exist is refused" with scenarios {
   with_tool(() => {
     angles = "--min-angle 40 --max-angle 80"
