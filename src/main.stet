@@ -2,6 +2,7 @@
 import cli
 import io
 import system
+import ./offset { Offset }
 import ./pattern { Limits }
 import ./report
 import ./search
@@ -20,7 +21,7 @@ data Options {
   hub: HubHoles,  // holes in the hub, on both flanges together
   rim: RimHoles,  // holes in the rim, without the valve's
   // how far the right flange's holes are clockwise from the left's (default: halfway)
-  offset: Turn?,
+  offset: Offset?,
   staggered: Bool,             // the rim's holes are drilled toward each flange in turn
   min_angle: SpokeAngle,       // the smallest spoke angle to accept
   max_angle: SpokeAngle,       // the largest spoke angle to accept
@@ -41,16 +42,23 @@ Options is cli.Cli {
 }
 
 // A larger offset is probably a distance in millimetres, which would give a wrong pattern.
-fn is_within_spacing(offset: Turn?, hub: HubHoles) -> Bool {
-  given = offset else return true
+fn is_within_spacing(offset: Offset?, hub: HubHoles) -> Bool {
+  given = offset?.angle else return true
   i128(given.numerator) * (hub / 2) < given.denominator
 }
 
 fn Options.wheel(self) -> Wheel {
+  // The wheel has the offset that was given, or else its flanges' holes are halfway apart.
+  claim if @offset is some(given) {
+    result.offset == given.angle
+  } else {
+    result.offset.numerator * @hub == result.offset.denominator
+  }
+
   Wheel {
     hub_holes: @hub,
     rim_holes: @rim,
-    offset: @offset else Turn(1, @hub),
+    offset: @offset?.angle else Turn(1, @hub),
     is_staggered: @staggered,
   }
 }

@@ -9,6 +9,12 @@ fn expect_refusal(arguments: Str, message: Str) {
   expect outcome.stderr.contains(message)
 }
 
+fn expect_offset_refusal(offset: Str) {
+  for part in ["an angle and not a distance in millimetres", "(22.5deg)", "(1/16)"] {
+    expect_refusal("--hub 24 --rim 36 {offset} --min-angle 40 --max-angle 80", part)
+  }
+}
+
 fn no_pattern(reason: Str) -> CommandResult {
   CommandResult { exit_code: 1, stderr: "lace: {reason}\n" }
 }
@@ -105,6 +111,30 @@ test "an offset that may be in millimetres is refused" with scenarios {
   with_tool(() => {
     expect_refusal("--hub 24 --rim 36 --offset 25 --min-angle 40 --max-angle 80", "millimetres")
     expect_refusal("--hub 36 --rim 24 --offset 35mm --min-angle 40 --max-angle 80", "millimetres")
+  })
+}
+
+type Digit = Int where 0 <= it <= 9
+
+fn written(digits: [Digit]) -> Text { digits.map(digit => "{digit}").join("") }
+
+test "a distance of any size is refused, and told how to write an angle" (
+  whole: List<Digit>,
+  decimals: List<Digit>,
+) with scenarios {
+  number = if decimals.is_empty() {
+    "0{written(whole)}"
+  } else {
+    "{written(whole)}.{written(decimals)}"
+  }
+
+  is_zero = (whole + decimals).all(digit => digit == 0)
+  with_tool(() => {
+    for unit in ["", "mm", " mm"] {
+      if is_zero and unit == "" { continue }
+      expect_offset_refusal("--offset {number}{unit}")
+      expect_offset_refusal("--offset={number}{unit}")
+    }
   })
 }
 
