@@ -12,6 +12,7 @@ None.
 6. The tables show the pattern that was checked, and the spokes in a group are all the same length.
 7. No pattern is described as strength-tested.
 8. A pattern gets each note exactly when that note's rule says so, judged without rounding.
+9. An offset other than zero is never used unless I gave its unit.
 
 ## Other rules that a user would notice
 - The offset is an angle, and a spoke's angle is measured at the axle.
@@ -19,8 +20,7 @@ None.
 - Holes may stay empty in both parts.
 - A part has at most 1,000 holes, which is far beyond any real wheel. A hub's count is even, and so is
   a staggered rim's. The two counts may be equal.
-- The offset is less than the angle between a flange's holes, which also catches the larger
-  distances that are typed by mistake. A spoke angle is less than half a turn.
+- The offset is less than the angle between a flange's holes. A spoke angle is less than half a turn.
 - An angle in degrees has at most 16 decimals. A longer one is refused, and not rounded.
 - An offset is never rounded. If it allows no exact balance, the message gives the step that it has to
   be a multiple of.

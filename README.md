@@ -9,7 +9,7 @@ The patterns are geometry only. None is strength-tested, and spoke clearance isn
 
     stet release -o out/lace
     out/lace --hub 36 --rim 24 --min-angle 40 --max-angle 80
-    out/lace --hub 24 --rim 36 --offset 1/24 --staggered --min-angle 1/8 --max-angle 72.5
+    out/lace --hub 24 --rim 36 --offset 15deg --staggered --min-angle 1/8 --max-angle 72.5
 
 | Option | Meaning |
 |-|-|
@@ -20,7 +20,9 @@ The patterns are geometry only. None is strength-tested, and spoke clearance isn
 | `--staggered` | The rim's holes face left and right in turn. Without this, any hole may go to either flange. |
 | `--patterns` | The most patterns to print. The default is 3. |
 
-Write an angle in degrees (`22.5`) or as a fraction of a turn (`1/16`). Both are kept exactly.
+Write an angle in degrees (`22.5deg`) or as a fraction of a turn (`1/16`, with no `deg`). Both are
+kept exactly. `--min-angle` and `--max-angle` read a bare number as degrees. The offset needs its
+unit unless it's zero, so `--offset 25` and `--offset 25mm` are refused.
 
 The first example's best pattern has these tables:
 

@@ -2,7 +2,7 @@
 import cli
 import io
 import system
-import ./offset { Offset }
+import ./offset { Offset, expected_form }
 import ./pattern { Limits }
 import ./report
 import ./search
@@ -14,9 +14,10 @@ type SpokeAngle = Turn where not Turn(1, 2).is_at_most(it), "must be less than h
 type PatternCount = Int where it >= 1, "must be at least 1"
 
 // Finds repeating spoke patterns for a hub and a rim whose hole counts differ.
-// Write an ANGLE in degrees (22.5) or as a fraction of a turn (1/16). A spoke's angle
+// Write an ANGLE in degrees (22.5deg) or as a fraction of a turn (1/16). A spoke's angle
 // is the one at the axle, between its hub hole and its rim hole: 0 is radial, and
-// three-cross on 36 holes is 60.
+// three-cross on 36 holes is 60. A spoke's angle may leave out deg, but the offset needs
+// its unit unless it's 0. The offset is an angle, and not a distance in millimetres.
 data Options {
   hub: HubHoles,  // holes in the hub, on both flanges together
   rim: RimHoles,  // holes in the rim, without the valve's
@@ -41,7 +42,7 @@ Options is cli.Cli {
   patterns as "--patterns N"
 }
 
-// A larger offset is probably a distance in millimetres, which would give a wrong pattern.
+// Every hub has a right hole within this angle of a left one, so a larger offset is a mistake.
 fn is_within_spacing(offset: Offset?, hub: HubHoles) -> Bool {
   given = offset?.angle else return true
   i128(given.numerator) * (hub / 2) < given.denominator
@@ -63,8 +64,28 @@ fn Options.wheel(self) -> Wheel {
   }
 }
 
+// Whether the offset has a unit as a separate word, as in `--offset 25 mm`.
+fn has_loose_unit(words: [Text]) -> Bool {
+  for at, word in words {
+    if word != "--offset" and not word.starts_with("--offset=") { continue }
+    after_value = words.get(if word == "--offset" { at + 2 } else { at + 1 })
+    if after_value is some("mm" | "deg") { return true }
+  }
+
+  false
+}
+
+// Answers a command line that can't be run, and returns the exit code.
+fn explain(stop: cli.Error) -> u8 {
+  if stop.reason is :no_operands and has_loose_unit(Env.args().map(word => "{word}")) {
+    return cli.report(cli.invalid("lace", "--offset {system.unquoted_line(expected_form)}"))
+  }
+
+  cli.report(stop)
+}
+
 fn main() -> u8 {
-  options = cli.read<Options>("lace") catch e { return cli.report(e) }
+  options = cli.read<Options>("lace") catch e { return explain(e) }
   wheel = options.wheel()
   limits = Limits { least: options.min_angle, most: options.max_angle }
   findings = search.find(wheel, limits, options.patterns)

@@ -23,8 +23,9 @@ const hub_36_rim_24: [u8] = embed "../test/expected/hub-36-rim-24.txt"
 
 test "prints a comparison, and each pattern's tables" with scenarios {
   with_tool(() => {
-    expect run_command("--hub 36 --rim 24 --offset 10 --min-angle 1/9 --max-angle 80 --patterns 2")
-      == CommandResult { stdout: hub_36_rim_24.utf8_lossy() }
+    expect run_command(
+      "--hub 36 --rim 24 --offset 10deg --min-angle 1/9 --max-angle 80 --patterns 2"
+    ) == CommandResult { stdout: hub_36_rim_24.utf8_lossy() }
   })
 }
 
@@ -69,9 +70,10 @@ test "says why there's no pattern" with scenarios {
     expect run_command("--hub 18 --rim 32 --min-angle 0 --max-angle 90") == no_pattern(
       "no pattern can repeat, because a flange's hole count (9) and the rim's (32) have no common divisor above 1"
     )
-    expect run_command("--hub 36 --rim 24 --offset 7 --min-angle 0 --max-angle 90") == no_pattern(
-      "no pattern can balance both flanges, because the offset isn't a multiple of 1/144 turn (2.5 deg)"
-    )
+    expect run_command("--hub 36 --rim 24 --offset 7deg --min-angle 0 --max-angle 90")
+      == no_pattern(
+        "no pattern can balance both flanges, because the offset isn't a multiple of 1/144 turn (2.5 deg)"
+      )
     expect run_command("--hub 36 --rim 36 --min-angle 56 --max-angle 59.9") == no_pattern(
       "no pattern has all its spokes from 7/45 turn (56 deg) to 599/3600 turn (59.9 deg)"
     )
@@ -98,7 +100,7 @@ test "an angle with too many decimals is refused for that reason" with scenarios
   with_tool(() => {
     long = "12.85714285714285714285"
     for angles in [
-      "--offset {long} --min-angle 0 --max-angle 80",
+      "--offset {long}deg --min-angle 0 --max-angle 80",
       "--min-angle {long} --max-angle 80",
       "--min-angle 0 --max-angle {long}",
     ] {
@@ -111,6 +113,39 @@ test "an offset that may be in millimetres is refused" with scenarios {
   with_tool(() => {
     expect_refusal("--hub 24 --rim 36 --offset 25 --min-angle 40 --max-angle 80", "millimetres")
     expect_refusal("--hub 36 --rim 24 --offset 35mm --min-angle 40 --max-angle 80", "millimetres")
+  })
+}
+
+test "an angle means the same in each form that's allowed" with scenarios {
+  with_tool(() => {
+    parts = "--hub 16 --rim 8"
+    in_turns = run_command("{parts} --offset 1/16 --min-angle 1/18 --max-angle 7/36")
+    expect in_turns.stdout.contains("Flange offset:    1/16 turn (22.5 deg)\n")
+    for limits in ["--min-angle 20deg --max-angle 70", "--min-angle 20 --max-angle 70deg"] {
+      expect run_command("{parts} --offset 22.5deg {limits}") == in_turns
+    }
+
+    for zero in ["0", "0.0", "0deg", "0/1"] {
+      expect run_command("{parts} --offset {zero} --min-angle 20 --max-angle 70").stdout
+        .contains("Flange offset:    0 turn (0 deg)\n")
+    }
+  })
+}
+
+test "deg only goes straight after a number of degrees" with scenarios {
+  with_tool(() => {
+    for offset in ["1/16deg", "0/1deg", "10 deg", "deg"] {
+      expect_offset_refusal("--offset {offset}")
+    }
+
+    for limits in ["--min-angle 1/9deg --max-angle 80", "--min-angle 40 --max-angle 2/9deg"] {
+      expect_refusal("--hub 36 --rim 24 {limits}", "as a fraction of a turn")
+    }
+
+    expect_refusal(
+      "--hub 36 --offset 10deg --rim 540 mm --min-angle 40 --max-angle 80",
+      "doesn't take any operands",
+    )
   })
 }
 
@@ -147,7 +182,7 @@ test "a wheel that can't exist is refused" with scenarios {
     expect_refusal("--hub 36 --rim 0 {angles}", "must be from 1 to 1000")
     expect_refusal("--hub 36 --rim 1001 {angles}", "must be from 1 to 1000")
     expect_refusal(
-      "--hub 36 --rim 24 --offset 20 {angles}",
+      "--hub 36 --rim 24 --offset 20deg {angles}",
       "less than the one between a flange's holes",
     )
     expect_refusal("--hub 36 --rim 24 --offset 9mm {angles}", "as a fraction of a turn")

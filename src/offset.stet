@@ -2,6 +2,8 @@
 // distance, so a number isn't taken for an angle unless it says that it's one.
 import ./turn { Turn }
 
+pub const expected_form = "is an angle and not a distance in millimetres: it must be less than a turn, in degrees with at most 16 decimals (22.5deg) or as a fraction of a turn (1/16)"
+
 // Only `read` makes one, so its claim covers every offset that's given.
 pub type Offset { pub readonly angle: Turn }
 
@@ -10,7 +12,7 @@ pub Offset is Shown {
 }
 
 pub Offset is FromText {
-  misfit = "must be less than a turn, in degrees with at most 16 decimals (22.5) or as a fraction of a turn (1/16)"
+  misfit = expected_form
 
   fn read(text: Str) -> Offset? {
     // An offset other than zero is never accepted without its unit.
@@ -18,6 +20,8 @@ pub Offset is FromText {
       text.ends_with("deg") or text.has('/')
     }
 
-    Offset { angle: try Turn.read(text) }
+    angle = try Turn.read(text)
+    has_unit = text.ends_with("deg") or text.has('/')
+    if has_unit or angle.numerator == 0 { Offset { angle } } else { none }
   }
 }

@@ -57,7 +57,7 @@ pub Turn is FromText {
     (numerator, denominator) = if bottom is some(digits) {
       (try read_digits(top), try read_digits(digits))
     } else {
-      try read_degrees(text)
+      try read_degrees(text.trim_suffix("deg"))
     }
 
     if 0 <= numerator < denominator { Turn(numerator, denominator) } else { none }

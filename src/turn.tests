@@ -1,6 +1,6 @@
 test "degrees and fractions are read exactly" {
   expect Turn.read("45") == Turn(1, 8)
-  expect Turn.read("22.5") == Turn(1, 16)
+  expect Turn.read(each("22.5", "22.5deg")) == Turn(1, 16)
   expect Turn.read(".05") == Turn(1, 7200)
   expect Turn.read("0") == Turn(0, 1)
   expect Turn.read("6/16") == Turn(3, 8)
@@ -15,6 +15,7 @@ test "degrees are read to their last digit, or else refused" (
   digits: List<Digit>,
 ) {
   text = "{whole}.{digits.map(digit => "{digit}").join("")}"
+  expect Turn.read("{text}deg") == Turn.read(text)
   if digits.size > 16 {
     expect Turn.read(text) is none
     return
@@ -34,6 +35,7 @@ test "anything else is refused" {
     is none
   expect Turn.read(each("1.2.3", "1e2", "35mm", " 5", "1/2/3", "1/99999999999999999999")) is none
   expect Turn.read("1.000000000000000001") is none
+  expect Turn.read(each("deg", "5 deg", "5degdeg", "deg5", "360deg", "1/8deg", "1deg/8")) is none
 }
 
 test "an angle reads back from its text" (top: u32, more: u32) {

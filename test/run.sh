@@ -33,8 +33,9 @@ expect_exit 3 to_full_disk "$PROGRAM" --hub 36 --rim 24 --min-angle 40 --max-ang
 expect_text err 'the output is incomplete'
 
 # No lacing fills this wheel, so the search only ends when its effort runs out.
-expect_exit 0 timeout 60 "$PROGRAM" --hub 360 --rim 360 --offset 0.5 --min-angle 0 --max-angle 179
+expect_exit 0 timeout 60 "$PROGRAM" --hub 360 --rim 360 --offset 0.5deg --min-angle 0 --max-angle 179
 expect_text out 'The search stopped early'
 
 expect_exit 0 "$PROGRAM" --help
 expect_text out usage
+expect_text out 22.5deg
