@@ -199,3 +199,11 @@ test "limits that make no sense are refused" with scenarios {
     expect_refusal("{parts} --min-angle 0 --max-angle 40 --patterns 0", "must be at least 1")
   })
 }
+
+test "a list of more than 100 patterns is refused" with scenarios {
+  with_tool(() => {
+    for count in ["101", "1000000", "99999999999999999999999"] {
+      expect_refusal("--hub 36 --rim 24 --min-angle 40 --max-angle 80 --patterns {count}", "100")
+    }
+  })
+}
