@@ -64,6 +64,10 @@ fn Options.wheel(self) -> Wheel {
   }
 }
 
+// Nobody compares more patterns than this, and a longer list can take minutes and gigabytes.
+claim before search.find(wanted: wanted) { wanted <= 100 }
+claim before report.patterns(findings: findings) { findings.best.size <= 100 }
+
 // Whether the offset has a unit as a separate word, as in `--offset 25 mm`.
 fn has_loose_unit(words: [Text]) -> Bool {
   for at, word in words {
