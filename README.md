@@ -18,7 +18,7 @@ The patterns are geometry only. None is strength-tested, and spoke clearance isn
 | `--offset` | How far the right flange's holes are clockwise from the left's, seen from the right. It's an angle, not a distance. The default is halfway between them, as on most hubs. |
 | `--min-angle`, `--max-angle` | The spoke angles to accept, ends included. The angle is at the axle, between a spoke's hub hole and its rim hole: 0 is radial, and three-cross on 36 holes is 60. |
 | `--staggered` | The rim's holes face left and right in turn. Without this, any hole may go to either flange. |
-| `--patterns` | The most patterns to print. The default is 3. |
+| `--patterns` | The most patterns to print, from 1 to 100. The default is 3. |
 
 Write an angle in degrees (`22.5deg`) or as a fraction of a turn (`1/16`, with no `deg`). Both are
 kept exactly. `--min-angle` and `--max-angle` read a bare number as degrees. The offset needs its

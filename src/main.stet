@@ -11,7 +11,7 @@ import ./wheel { HubHoles, RimHoles, Wheel }
 
 // At half a turn a spoke would pass through the axle, and lean neither way.
 type SpokeAngle = Turn where not Turn(1, 2).is_at_most(it), "must be less than half a turn"
-type PatternCount = Int where it >= 1, "must be at least 1"
+type PatternCount = Int where 1 <= it <= 100
 
 // Finds repeating spoke patterns for a hub and a rim whose hole counts differ.
 // Write an ANGLE in degrees (22.5deg) or as a fraction of a turn (1/16). A spoke's angle
@@ -83,6 +83,11 @@ fn has_loose_unit(words: [Text]) -> Bool {
 fn explain(stop: cli.Error) -> u8 {
   if stop.reason is :no_operands and has_loose_unit(Env.args().map(word => "{word}")) {
     return cli.report(cli.invalid("lace", "--offset {system.unquoted_line(expected_form)}"))
+  }
+
+  // A message on the type would be left out for a number that is too large for an Int.
+  if stop.reason is :invalid and stop.name.unquoted() == "--patterns" {
+    return cli.report(cli.invalid("lace", "--patterns: must be at least 1 and at most 100"))
   }
 
   cli.report(stop)

@@ -207,3 +207,10 @@ test "a list of more than 100 patterns is refused" with scenarios {
     }
   })
 }
+
+test "a list of 100 patterns is printed" with scenarios {
+  with_tool(() => {
+    printed = run_command("--hub 24 --rim 24 --min-angle 0 --max-angle 100 --patterns 100").stdout
+    expect printed.count("\nOnce laced") == 100
+  })
+}
