@@ -39,3 +39,8 @@ expect_text out 'The search stopped early'
 expect_exit 0 "$PROGRAM" --help
 expect_text out usage
 expect_text out 22.5deg
+
+for option in --help -h; do
+  expect_exit 3 to_full_disk "$PROGRAM" $option
+  expect_text err 'the output is incomplete'
+done
