@@ -68,6 +68,21 @@ fn Options.wheel(self) -> Wheel {
 claim before search.find(wanted: wanted) { wanted <= 100 }
 claim before report.patterns(findings: findings) { findings.best.size <= 100 }
 
+// Nothing is printed in any other way, so lost output always gets its exit code.
+claim never uses Console except [print]
+claim never uses Stdout except [print]
+
+// Returns the exit code.
+fn print(text: Str) -> u8 {
+  claim if result == 0 { io.with_stdout returned _ } else { result == 3 }
+
+  io.with_stdout(add => add(text)) catch e {
+    return io.report(3, "lace: the output is incomplete: {e}")
+  }
+
+  0
+}
+
 // Whether the offset has a unit as a separate word, as in `--offset 25 mm`.
 fn has_loose_unit(words: [Text]) -> Bool {
   for at, word in words {
@@ -102,10 +117,5 @@ fn main() -> u8 {
     return io.report(1, "lace: {system.unquoted_line(report.why_none(wheel, limits, findings))}")
   }
 
-  text = report.patterns(wheel, limits, findings)
-  io.with_stdout(add => add(text)) catch e {
-    return io.report(3, "lace: the output is incomplete: {e}")
-  }
-
-  0
+  print(report.patterns(wheel, limits, findings))
 }
