@@ -84,7 +84,7 @@ fn print(text: Str) -> u8 {
 }
 
 // Whether the offset has a unit as a separate word, as in `--offset 25 mm`.
-fn has_loose_unit(words: [Text]) -> Bool {
+fn has_loose_unit(words: [Str]) -> Bool {
   for at, word in words {
     if word != "--offset" and not word.starts_with("--offset=") { continue }
     after_value = words.get(if word == "--offset" { at + 2 } else { at + 1 })
@@ -94,22 +94,26 @@ fn has_loose_unit(words: [Text]) -> Bool {
   false
 }
 
-// Answers a command line that can't be run, and returns the exit code.
-fn explain(stop: cli.Error) -> u8 {
-  if stop.reason is :no_operands and has_loose_unit(Env.args().map(word => "{word}")) {
-    return cli.report(cli.invalid("lace", "--offset {system.unquoted_line(expected_form)}"))
+// Answers a command line that asks for help or has a mistake, and returns the exit code.
+fn explain(stop: cli.Error, words: [Str]) -> u8 {
+  if stop.reason is :help { return print(stop.help.map(line => "{line}\n").join("")) }
+
+  mistake: LogLine = if stop.reason is :no_operands and has_loose_unit(words) {
+    "--offset {system.unquoted_line(expected_form)}"
+  } else if stop.reason is :invalid and stop.name.unquoted() == "--patterns" {
+    // A message on the type would be left out for a number that is too large for an Int.
+    "--patterns: must be at least 1 and at most 100"
+  } else {
+    stop.text()
   }
 
-  // A message on the type would be left out for a number that is too large for an Int.
-  if stop.reason is :invalid and stop.name.unquoted() == "--patterns" {
-    return cli.report(cli.invalid("lace", "--patterns: must be at least 1 and at most 100"))
-  }
-
-  cli.report(stop)
+  io.report(2, "lace: {mistake} (see --help)")
 }
 
 fn main() -> u8 {
-  options = cli.read<Options>("lace") catch e { return explain(e) }
+  arguments = Env.args().map(argument => "{argument}")
+  words = arguments.map(argument => argument[..])
+  options = cli.parse<Options>("lace", words) catch e { return explain(e, words) }
   wheel = options.wheel()
   limits = Limits { least: options.min_angle, most: options.max_angle }
   findings = search.find(wheel, limits, options.patterns)

@@ -7,6 +7,7 @@ fn expect_refusal(arguments: Str, message: Str) {
   outcome = run_command(arguments)
   expect outcome.exit_code == 2 and outcome.stdout == ""
   expect outcome.stderr.contains(message)
+  expect outcome.stderr.starts_with("lace: ") and outcome.stderr.ends_with(" (see --help)\n")
 }
 
 fn expect_offset_refusal(offset: Str) {
