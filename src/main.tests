@@ -52,6 +52,22 @@ test "radial flanges and very wide angles get a note" with scenarios {
   })
 }
 
+fn notes_of(arguments: Str) -> List<Text> {
+  outcome = run_command("{arguments} --patterns 1")
+  expect outcome.exit_code == 0
+  outcome.stdout.lines().filter(line => line.starts_with("Note: ")).map(line => "{line}")
+}
+
+test "a flange is nearly radial below 10 degrees, and not at 10" with scenarios {
+  with_tool(() => {
+    barely =
+      "spoke is less than 10 deg from radial, so that flange can barely drive or brake the rim."
+    expect notes_of("--hub 36 --rim 32 --min-angle 0 --max-angle 1").first_items(2)
+      == ["Note: every left {barely}", "Note: every right {barely}"]
+    expect notes_of("--hub 12 --rim 18 --offset 0 --min-angle 10 --max-angle 10").is_empty()
+  })
+}
+
 test "a staggered rim keeps each flange to its own holes" with scenarios {
   with_tool(() => {
     printed = run_command("--hub 24 --rim 36 --staggered --min-angle 40 --max-angle 80").stdout

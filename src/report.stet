@@ -1,9 +1,10 @@
 // Words the answer: the patterns that were found, or why there are none.
 import unicode
+import ./notes { notes_on }
 import ./pattern { Limits, Pattern }
 import ./search { Findings, Found }
 import ./tables
-import ./wheel { Flange, Wheel }
+import ./wheel { Wheel }
 
 const caution = """
   These patterns are geometry only. Their strength and their spokes' clearance are
@@ -95,7 +96,7 @@ fn details(number: Int, pattern: Pattern) -> Text {
     Empty right hub holes: {tables.empty_hub_holes(pattern, :right)}
 
     """
-  for warning in warnings(pattern) { text.add("Note: {warning}\n") }
+  for note in notes_on(pattern) { text.add("Note: {note}\n") }
   "{text}\n{tables.group_table(pattern)}\n{tables.lacing_table(pattern)}"
 }
 
@@ -103,25 +104,6 @@ fn hub_position(pattern: Pattern) -> Text {
   twist = pattern.mounting.wheel.turn(pattern.mounting.left)
   place = if twist.numerator == 0 { "in line with" } else { "{twist.describe()} clockwise from" }
   "Once laced, left hub hole 1 is {place} rim hole 1."
-}
-
-// Things that the limits allow, but that are easy to overlook.
-fn warnings(pattern: Pattern) -> List<Text> {
-  groups = tables.groups(pattern)
-  var warnings = List<Text>()
-  for flange in Flange.all {
-    if groups.all(group => group.flange != flange or group.ticks == 0) {
-      warnings.push(
-        "every {flange.name} spoke is radial, so that flange can't drive or brake the rim."
-      )
-    }
-  }
-
-  if groups.any(group => 4 * group.ticks >= pattern.mounting.wheel.ticks_per_turn()) {
-    warnings.push("spokes at a quarter turn or more run back over their flange.")
-  }
-
-  warnings
 }
 
 pub fn why_none(wheel: Wheel, limits: Limits, findings: Findings) -> Text {

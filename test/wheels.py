@@ -84,10 +84,26 @@ def check_pattern(text, hub, rim, offset, least, most, staggered):
 
     summary = summarize(spokes, rim, repeats)
     assert len(listed) == summary.groups
-    for flange in ("left", "right"):
-        assert (f"Note: every {flange} spoke is radial" in text) == (not any(angles[flange]))
-    assert ("Note: spokes at a quarter turn" in text) == (summary.most >= Fraction(1, 4))
+    check_notes(text, spokes)
     return summary
+
+
+def check_notes(text, spokes):
+    """Checks that a pattern has just the notes that are due, word for word and in order."""
+    due = []
+    for flange in ("left", "right"):
+        degrees = [360 * abs(spoke.angle) for spoke in spokes if spoke.flange == flange]
+        if not any(degrees):
+            due.append(f"every {flange} spoke is radial, so that flange can't drive or brake the rim.")
+        elif all(angle < 10 for angle in degrees):
+            due.append(
+                f"every {flange} spoke is less than 10 deg from radial,"
+                " so that flange can barely drive or brake the rim."
+            )
+    if any(abs(spoke.angle) >= Fraction(1, 4) for spoke in spokes):
+        due.append("spokes at a quarter turn or more run back over their flange.")
+
+    assert re.findall(r"^Note: (.*)$", text, re.M) == due
 
 
 def summarize(spokes, rim, repeats):
@@ -197,6 +213,11 @@ for hub, rim in ((36, 24), (24, 36), (20, 32), (36, 27)):
 # One flange is all radial, and then both.
 lace(24, 12, 0, 20)
 lace(24, 24, 0, 20)
+
+# Flanges whose widest spokes are just under 10 degrees, exactly at it, and just over.
+for hub, rim in ((36, 32), (36, 24), (16, 12), (40, 36), (36, 28)):
+    for most in (9, 10, 11):
+        lace(hub, rim, 0, most)
 
 assert lace(36, 27, 30, 80) == 24
 assert lace(1000, 1000, 0, 179) == 1000
