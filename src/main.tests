@@ -68,6 +68,20 @@ test "a flange is nearly radial below 10 degrees, and not at 10" with scenarios 
   })
 }
 
+fn spacing_note(angle: Str) -> Text {
+  "Note: neighbouring spokes are up to {angle} apart, and nothing holds the rim between them."
+}
+
+test "spokes more than 1/8 turn apart get a note, even if no hole is empty" with scenarios {
+  with_tool(() => {
+    expect notes_of("--hub 36 --rim 32 --min-angle 59 --max-angle 61")
+      == [spacing_note("7/32 turn (78.75 deg)")]
+    expect notes_of("--hub 16 --rim 8 --offset 22.5deg --min-angle 20 --max-angle 70").is_empty()
+    expect notes_of("--hub 6 --rim 6 --min-angle 0 --max-angle 0").last()
+      == spacing_note("1/6 turn (60 deg)")
+  })
+}
+
 test "a staggered rim keeps each flange to its own holes" with scenarios {
   with_tool(() => {
     printed = run_command("--hub 24 --rim 36 --staggered --min-angle 40 --max-angle 80").stdout

@@ -1,8 +1,9 @@
 // Things that the limits allow in a pattern, but that are easy to overlook.
 import ./pattern { Pattern }
-import ./wheel { Flange }
+import ./turn { Turn }
+import ./wheel { Flange, Spoke }
 
-pub type Note = radial(Flange) | nearly_radial(Flange) | quarter_turn
+pub type Note = radial(Flange) | nearly_radial(Flange) | quarter_turn | wide_spacing(Turn)
 
 pub Note is Shown {
   fn text(self) -> Text {
@@ -11,6 +12,7 @@ pub Note is Shown {
         "every {flange.name} spoke is radial, so that flange can't drive or brake the rim."
       :nearly_radial(flange) => "every {flange.name} spoke is less than 10 deg from radial, so that flange can barely drive or brake the rim."
       :quarter_turn => "spokes at a quarter turn or more run back over their flange."
+      :wide_spacing(widest) => "neighbouring spokes are up to {widest.describe()} apart, and nothing holds the rim between them."
     }
   }
 }
@@ -27,10 +29,16 @@ pub fn notes_on(pattern: Pattern) -> List<Note> {
   claim result.has(:quarter_turn)
     == not (is_under(pattern, :left, 90) and is_under(pattern, :right, 90))
 
+  claim result.any(note => note is :wide_spacing(_)) == is_widely_spaced(pattern)
+  claim every note in result {
+    if note is :wide_spacing(angle) { is_widest_spacing(pattern, angle) }
+  }
+
   [
     flange_note(pattern, :left),
     flange_note(pattern, :right),
     quarter_turn_note(pattern),
+    spacing_note(pattern),
   ].filter_map(note => note)
 }
 
@@ -45,6 +53,37 @@ spec fn is_under(pattern: Pattern, flange: Flange, degrees: Int) -> Bool {
       or 360 * pattern.mounting.angle(spoke).abs()
         < degrees * pattern.mounting.wheel.ticks_per_turn()
   }
+}
+
+// How far it is clockwise from one spoke to another, in rim holes. To itself, it's the whole rim.
+spec fn holes_ahead(pattern: Pattern, from: Spoke, to: Spoke) -> Int {
+  (to.rim_hole - from.rim_hole - 1).floor_mod(pattern.mounting.wheel.rim_holes) + 1
+}
+
+// Whether some spoke has no other within 1/8 turn clockwise.
+spec fn is_widely_spaced(pattern: Pattern) -> Bool {
+  any spoke in pattern.spokes {
+    every other in pattern.spokes {
+      8 * holes_ahead(pattern, spoke, other) > pattern.mounting.wheel.rim_holes
+    }
+  }
+}
+
+// Whether every spoke has another within this angle clockwise, and some spoke has none nearer.
+spec fn is_widest_spacing(pattern: Pattern, angle: Turn) -> Bool {
+  rim_holes = pattern.mounting.wheel.rim_holes
+  holes = angle.numerator * rim_holes / angle.denominator
+  holes * angle.denominator == angle.numerator * rim_holes and is_widest_step(pattern, holes)
+}
+
+// The same, in rim holes.
+spec fn is_widest_step(pattern: Pattern, holes: Int) -> Bool {
+  (every spoke in pattern.spokes {
+    any other in pattern.spokes { holes_ahead(pattern, spoke, other) <= holes }
+  })
+    and any spoke in pattern.spokes {
+      every other in pattern.spokes { holes_ahead(pattern, spoke, other) >= holes }
+    }
 }
 
 fn flange_note(pattern: Pattern, flange: Flange) -> Note? {
@@ -88,4 +127,42 @@ fn widest_lean(pattern: Pattern, flange: Flange) -> Int {
   }
 
   widest
+}
+
+fn spacing_note(pattern: Pattern) -> Note? {
+  claim if is_widely_spaced(pattern) {
+    result is some(:wide_spacing(angle)) and is_widest_spacing(pattern, angle)
+  } else {
+    result is none
+  }
+
+  rim_holes = pattern.mounting.wheel.rim_holes
+  widest = widest_step(pattern)
+  if 8 * widest > rim_holes { :wide_spacing(Turn(widest, rim_holes)) } else { none }
+}
+
+// The most rim holes from any spoke to its neighbour.
+fn widest_step(pattern: Pattern) -> Int {
+  claim is_widest_step(pattern, result)
+
+  var widest = 0
+  for spoke in pattern.spokes { widest = max(widest, step_to_neighbour(pattern, spoke)) }
+  widest
+}
+
+// How many rim holes clockwise the next spoke is, on either flange.
+fn step_to_neighbour(pattern: Pattern, spoke: Spoke) -> Int {
+  proved require pattern.spokes.has(spoke)
+
+  claim every other in pattern.spokes { result <= holes_ahead(pattern, spoke, other) }
+  claim any other in pattern.spokes { result == holes_ahead(pattern, spoke, other) }
+
+  rim_holes = pattern.mounting.wheel.rim_holes
+  var nearest: Int = rim_holes
+  for other in pattern.spokes {
+    ahead = other.rim_hole - spoke.rim_hole
+    nearest = min(nearest, if ahead > 0 { ahead } else { ahead + rim_holes })
+  }
+
+  nearest
 }

@@ -17,6 +17,10 @@ GROUP = re.compile(r"^([LR]\d+) +(left|right) +(\d+) +([\d/]+) +(\S+) +(\S+)  ([
 COMPARISON = re.compile(
     r"^Pattern +Spokes +Repeats +Groups +Gap +Same flange +Same lean +Degrees\n((?:.+\n)*)", re.M
 )
+SPACING = re.compile(
+    r"neighbouring spokes are up to [\d/]+ turn \(\S+ deg\) apart,"
+    r" and nothing holds the rim between them\."
+)
 HALF = Fraction(1, 2)
 CAUTION = "are geometry only. Their strength and their spokes' clearance are\nunknown"
 
@@ -84,11 +88,11 @@ def check_pattern(text, hub, rim, offset, least, most, staggered):
 
     summary = summarize(spokes, rim, repeats)
     assert len(listed) == summary.groups
-    check_notes(text, spokes)
+    check_notes(text, spokes, rim)
     return summary
 
 
-def check_notes(text, spokes):
+def check_notes(text, spokes, rim):
     """Checks that a pattern has just the notes that are due, word for word and in order."""
     due = []
     for flange in ("left", "right"):
@@ -103,7 +107,11 @@ def check_notes(text, spokes):
     if any(abs(spoke.angle) >= Fraction(1, 4) for spoke in spokes):
         due.append("spokes at a quarter turn or more run back over their flange.")
 
-    assert re.findall(r"^Note: (.*)$", text, re.M) == due
+    notes = re.findall(r"^Note: (.*)$", text, re.M)
+    widest = max(Fraction(b.rim_hole - a.rim_hole, rim) % 1 for a, b in neighbours(spokes))
+    if widest > Fraction(1, 8):
+        assert notes and SPACING.fullmatch(notes[-1]) and read_angles(notes.pop()) == [widest]
+    assert notes == due
 
 
 def summarize(spokes, rim, repeats):
@@ -218,6 +226,12 @@ lace(24, 24, 0, 20)
 for hub, rim in ((36, 32), (36, 24), (16, 12), (40, 36), (36, 28)):
     for most in (9, 10, 11):
         lace(hub, rim, 0, most)
+
+# Small and sparse wheels, whose widest spacing is near 1/8 turn or well over it.
+for hub, rim in itertools.product((8, 12, 16, 24), (8, 12, 16, 24, 28, 32)):
+    lace(hub, rim, 0, 120)
+for least in range(0, 120, 7):
+    lace(36, 32, least, least + 2)
 
 assert lace(36, 27, 30, 80) == 24
 assert lace(1000, 1000, 0, 179) == 1000
