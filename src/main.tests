@@ -20,7 +20,18 @@ fn no_pattern(reason: Str) -> CommandResult {
   CommandResult { exit_code: 1, stderr: "lace: {reason}\n" }
 }
 
+fn expect_answer(arguments: Str, answer: [u8]) {
+  with_tool(() => {
+    expect run_command(arguments) == CommandResult { stdout: answer.utf8_lossy() }
+  })
+}
+
 const hub_36_rim_24: [u8] = embed "../test/expected/hub-36-rim-24.txt"
+const hub_16_rim_8: [u8] = embed "../test/expected/hub-16-rim-8.txt"
+const hub_12_rim_18: [u8] = embed "../test/expected/hub-12-rim-18.txt"
+const hub_36_rim_32: [u8] = embed "../test/expected/hub-36-rim-32.txt"
+const hub_16_rim_12: [u8] = embed "../test/expected/hub-16-rim-12.txt"
+const hub_8_rim_12: [u8] = embed "../test/expected/hub-8-rim-12.txt"
 
 test "prints a comparison, and each pattern's tables" with scenarios {
   with_tool(() => {
@@ -28,6 +39,35 @@ test "prints a comparison, and each pattern's tables" with scenarios {
       "--hub 36 --rim 24 --offset 10deg --min-angle 1/9 --max-angle 80 --patterns 2"
     ) == CommandResult { stdout: hub_36_rim_24.utf8_lossy() }
   })
+}
+
+test "angles may be written with deg" with scenarios {
+  expect_answer(
+    "--hub 16 --rim 8 --offset 22.5deg --min-angle 20deg --max-angle 70 --patterns 1",
+    hub_16_rim_8,
+  )
+}
+
+test "spokes at exactly 10 degrees get no note" with scenarios {
+  expect_answer(
+    "--hub 12 --rim 18 --offset 0 --min-angle 10deg --max-angle 10deg --patterns 100",
+    hub_12_rim_18,
+  )
+}
+
+test "a sparse pattern is listed, with its note" with scenarios {
+  expect_answer("--hub 36 --rim 32 --min-angle 59 --max-angle 61 --patterns 1", hub_36_rim_32)
+}
+
+test "the flanges' notes come before the one on spacing" with scenarios {
+  expect_answer(
+    "--hub 16 --rim 12 --offset 1/16 --min-angle 0 --max-angle 10 --patterns 1",
+    hub_16_rim_12,
+  )
+}
+
+test "the quarter-turn note comes before the one on spacing" with scenarios {
+  expect_answer("--hub 8 --rim 12 --min-angle 90 --max-angle 120 --patterns 1", hub_8_rim_12)
 }
 
 test "every answer cautions, and none speaks of a test" with scenarios {
