@@ -235,4 +235,5 @@ for least in range(0, 120, 7):
 
 assert lace(36, 27, 30, 80) == 24
 assert lace(1000, 1000, 0, 179) == 1000
+assert lace(1000, 1000, 0, 179, wanted=100) == 1000
 assert lace(996, 998, 40, 80) == 992
