@@ -41,6 +41,10 @@ The first example's best pattern has these tables:
 For a group's length in millimetres, give its Crosses and the hub's hole count to a spoke calculator
 that accepts a fractional cross number.
 
+A pattern gets a note if a flange is radial or nearly so (every spoke under 10 degrees), if a spoke
+is at a quarter turn or more, or if neighbouring spokes are more than 1/8 turn apart on the rim. It's
+still listed, for you to judge, and a pattern with no note isn't known to be sound.
+
 It exits with 0 if it printed patterns, 1 if it found none (and says why), 2 for a mistake in the
 command line, and 3 if the output couldn't be written.
 
@@ -67,6 +71,11 @@ pattern that breaks one of these gets past the check, which would stop the progr
 - The search's patterns are for the wheel and the limits that it was given. There are no more than
   were asked for, and they're in the order of their scores (spokes, Gap, Same flange, Same lean and
   range of angles). Working out a pattern's score is only tested.
+- No answer is made from a list of more than 100 patterns.
+- An offset other than zero is only accepted if it ends in `deg` or has a fraction's `/`, and the
+  wheel gets the offset that was accepted. Reading its digits is only tested.
+- A pattern gets each note exactly when that note's rule says so, without rounding, and the note on
+  spacing has exactly the widest angle. The notes' order, wording and printing are only tested.
 
 **Only tested:**
 - That the patterns listed are the best, that there's none when it says so, that a tie goes to the
@@ -80,4 +89,5 @@ pattern that breaks one of these gets past the check, which would stop the progr
 - Reading the command line, and the printed text. For wheels of up to 1,000 holes, a separate script
   rechecks the heading, the comparison, the order, the notes and each pattern's tables from the hole
   numbers, and that equal tensions would neither pull the hub aside nor wind it up.
+- That the help and the patterns exit with 3 when the disk is full.
 - That every answer has its caution, and that none calls a pattern strength-tested.
