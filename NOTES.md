@@ -13,6 +13,10 @@ None.
 7. No pattern is described as strength-tested.
 8. A pattern gets each note exactly when that note's rule says so, judged without rounding.
 9. An offset other than zero is never used unless I gave its unit.
+10. I can build every listed pattern from my stock: each spoke is within the tolerance, and no length
+    is overdrawn.
+11. No better buildable pattern is left out, unless the answer says that the search stopped early.
+12. The stock file is never changed.
 
 ## Other rules that a user would notice
 - The offset is an angle, and a spoke's angle is measured at the axle.
@@ -27,12 +31,24 @@ None.
 - A pattern may repeat by any common divisor of a flange's hole count and the rim's, and not only the
   greatest. On a staggered rim, it's the count of one side's holes.
 - A radial spoke needs no partner. It's allowed only if `--min-angle` is 0.
+- With `--stock`, only patterns that can be built count, so the rules below on most spokes, order and
+  duplicates apply among those. With unlike flanges, a pattern may be buildable only one way round.
 - Only the patterns with the most spokes are listed, however few that is.
 - They're ordered by the shortest run of empty rim holes, then the fewest neighbours that go to the
   same flange, the fewest that lean the same way, the narrowest range of angles, and the most repeats.
 - An all-radial pattern ranks like any other, since many push-rim wheels are radial.
 - Patterns that use the same set of spokes count as one, even with the flanges swapped.
 - The two flanges never share a group, since a hub's sides can differ in size.
+- Sizes alone change nothing but the heading and the `Length mm` column. A length that's exactly
+  halfway between two tenths may be rounded either way.
+- L1 takes the nearest stock length that lets the rest be built, the shorter on a tie. Then the next
+  group does, down the table.
+- If the stock can build every pattern that's listed without it, the same lacings are listed.
+- If the same command without stock would list more spokes, the answer says how many. So does the
+  message that the stock builds nothing. If there's no pattern even without stock, the message is the
+  one without stock.
+- In the stock file, blanks are spaces or tabs, and may also begin or end a line, or come before a `#`.
+  A comment can't follow a count. Skipped lines count toward a bad line's number.
 - A note never changes which patterns are listed, or their order. A pattern's notes are, in order:
   - For the left flange and then the right, that it's radial if every spoke is. Otherwise, that it's
     nearly radial if every spoke is at less than 10 degrees.
@@ -42,3 +58,5 @@ None.
 - A search may stop early, so long as the answer says whether it may have missed more spokes, or only
   a more even pattern. It does a fixed amount of work for each question at most: a few seconds' worth
   for real parts, and about half a minute's for the largest.
+  With `--stock` it does at most about twice that, and if it stops early, it never says that nothing can
+  be built.
