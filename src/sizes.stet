@@ -1,0 +1,60 @@
+// The sizes of a hub and a rim, and the lengths of the spokes between them.
+import math { tau }
+import ./millimetres { Millimetres }
+import ./turn { Turn }
+import ./wheel { Flange }
+
+// A spoke's length is to the inside of its bend, which is this many millimetres short of the centre
+// of its hub hole.
+const hole_allowance = 1.2
+
+// A size for each flange.
+pub data ByFlange { left: Millimetres, right: Millimetres }
+
+pub fn ByFlange.on(self, flange: Flange) -> Millimetres {
+  match flange {
+    :left => @left
+    :right => @right
+  }
+}
+
+pub fn ByFlange.describe(self) -> Text { "left {@left} mm, right {@right} mm" }
+
+pub ByFlange is Shown {
+  fn text(self) -> Text { "{@left},{@right}" }
+}
+
+pub ByFlange is FromText {
+  misfit =
+    "must be one size or LEFT,RIGHT, in millimetres with one decimal at most (44.5 or 44.5mm,90mm)"
+
+  fn read(text: Str) -> ByFlange? {
+    (left, right) = text.cut(',')
+    ByFlange { left: try Millimetres.read(left), right: try Millimetres.read(right else left) }
+  }
+}
+
+pub type Erd = Millimetres where 1000 <= it.tenths <= 10_000, "must be from 100 to 1000 mm"
+
+pub type FlangeDistance = ByFlange
+  where it.left.tenths <= 2000 and it.right.tenths <= 2000, "must be from 0 to 200 mm"
+
+pub data Sizes { erd: Erd, flange_diameter: ByFlange, flange_distance: FlangeDistance }
+  where fits_in_rim(flange_diameter, erd)
+
+// Whether each diameter is from 10 mm up to the ERD less 50.
+pub fn fits_in_rim(diameter: ByFlange, erd: Erd) -> Bool {
+  100 <= diameter.left.tenths <= erd.tenths - 500
+    and 100 <= diameter.right.tenths <= erd.tenths - 500
+}
+
+// To the nearest tenth. This is the length that's printed.
+pub fn Sizes.spoke_length(self, flange: Flange, angle: Turn) -> Millimetres {
+  rim = F64(@erd.tenths) / 20.0
+  hub = F64(@flange_diameter.on(flange).tenths) / 20.0
+  distance = F64(@flange_distance.on(flange).tenths) / 10.0
+  cosine = (tau * F64(angle.numerator) / F64(angle.denominator)).cos()
+  between_holes = (rim * rim + hub * hub + distance * distance - 2.0 * rim * hub * cosine).sqrt()
+  tenths = (10.0 * (between_holes - hole_allowance)).round().to_int()
+  Millimetres { tenths: tenths else panic("a flange is at least 25 mm from the rim") }
+}

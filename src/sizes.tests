@@ -1,0 +1,28 @@
+fn both(text: Str) -> ByFlange { ByFlange.read(text) else panic("that's a size") }
+
+// Other modules' tests use this too.
+pub fn sized(erd: Int, diameter: Str, distance: Str) -> Sizes {
+  Sizes {
+    erd: Millimetres { tenths: 10 * erd },
+    flange_diameter: both(diameter),
+    flange_distance: both(distance),
+  }
+}
+
+test "one size is for both flanges, and two are the left's and the right's" {
+  expect both("28.6mm").describe() == "left 28.6 mm, right 28.6 mm"
+  expect both("44.5mm,90").describe() == "left 44.5 mm, right 90 mm"
+  expect ByFlange.read(each("", ",", "30,", ",20", "30,20,10", "30, 20", "30,20.55")) is none
+}
+
+test "each flange's spokes have the length for its own sizes" {
+  sizes = sized(530, "50,90", "30,20")
+  expect sizes.spoke_length(:left, Turn(5, 36)).to_fixed() == "250.3"
+  expect sizes.spoke_length(:left, Turn(1, 6)).to_fixed() == "254.0"
+  expect sizes.spoke_length(:right, Turn(1, 6)).to_fixed() == "245.2"
+}
+
+test "the shortest and the longest spokes have a length" {
+  expect sized(100, "50", "0").spoke_length(:left, Turn(0, 1)).to_fixed() == "23.8"
+  expect sized(1000, "950", "200").spoke_length(:left, Turn(1, 2)).to_fixed() == "994.1"
+}
