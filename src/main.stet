@@ -6,6 +6,7 @@ import ./offset { Offset, expected_form }
 import ./pattern { Limits }
 import ./report
 import ./search
+import ./sizes { ByFlange, Erd, FlangeDistance, Sizes, fits_in_rim }
 import ./turn { Turn }
 import ./wheel { HubHoles, RimHoles, Wheel }
 
@@ -18,20 +19,28 @@ type PatternCount = Int where 1 <= it <= 100
 // is the one at the axle, between its hub hole and its rim hole: 0 is radial, and
 // three-cross on 36 holes is 60. A spoke's angle may leave out deg, but the offset needs
 // its unit unless it's 0. The offset is an angle, and not a distance in millimetres.
+// A SIZE is in millimetres, with one decimal at most (44.5 or 44.5mm). For spoke lengths,
+// give --erd, --flange-diameter and --flange-distance together. The last two take one
+// size for both flanges, or LEFT,RIGHT.
 data Options {
   hub: HubHoles,  // holes in the hub, on both flanges together
   rim: RimHoles,  // holes in the rim, without the valve's
   // how far the right flange's holes are clockwise from the left's (default: halfway)
   offset: Offset?,
-  staggered: Bool,             // the rim's holes are drilled toward each flange in turn
-  min_angle: SpokeAngle,       // the smallest spoke angle to accept
-  max_angle: SpokeAngle,       // the largest spoke angle to accept
-  patterns: PatternCount = 3,  // the most patterns to print
+  staggered: Bool,                   // the rim's holes are drilled toward each flange in turn
+  min_angle: SpokeAngle,             // the smallest spoke angle to accept
+  max_angle: SpokeAngle,             // the largest spoke angle to accept
+  patterns: PatternCount = 3,        // the most patterns to print
+  erd: Erd?,                         // the effective rim diameter (100 to 1000)
+  flange_diameter: ByFlange?,        // through the holes' centres (10 up to the ERD less 50)
+  flange_distance: FlangeDistance?,  // from the rim's centre line (0 to 200)
 }
   where is_within_spacing(offset, hub),
     "--offset must be an angle, and less than the one between a flange's holes",
     min_angle.is_at_most(max_angle), "--min-angle is above --max-angle",
-    not staggered or rim % 2 == 0, "a --staggered rim has an even number of holes"
+    not staggered or rim % 2 == 0, "a --staggered rim has an even number of holes",
+    is_within_rim(flange_diameter, erd),
+    "--flange-diameter must be from 10 mm up to the ERD less 50"
 
 Options is cli.Cli {
   hub as "--hub HOLES",
@@ -39,13 +48,38 @@ Options is cli.Cli {
   offset as "--offset ANGLE",
   min_angle as "--min-angle ANGLE",
   max_angle as "--max-angle ANGLE",
-  patterns as "--patterns N"
+  patterns as "--patterns N",
+  erd as "--erd SIZE",
+  flange_diameter as "--flange-diameter SIZE",
+  flange_distance as "--flange-distance SIZE"
 }
 
 // Every hub has a right hole within this angle of a left one, so a larger offset is a mistake.
 fn is_within_spacing(offset: Offset?, hub: HubHoles) -> Bool {
   given = offset?.angle else return true
   i128(given.numerator) * (hub / 2) < given.denominator
+}
+
+fn is_within_rim(diameter: ByFlange?, erd: Erd?) -> Bool {
+  fits_in_rim(diameter else return true, erd else return true)
+}
+
+// Lists the options that are left out, although one that was given needs them.
+fn Options.missing(self) -> List<Text> {
+  needs_sizes = @erd is not none or @flange_diameter is not none or @flange_distance is not none
+  var names = List<Text>()
+  if needs_sizes and @erd is none { names.push("--erd") }
+  if needs_sizes and @flange_diameter is none { names.push("--flange-diameter") }
+  if needs_sizes and @flange_distance is none { names.push("--flange-distance") }
+  names
+}
+
+fn Options.sizes(self) -> Sizes? {
+  Sizes {
+    erd: try @erd,
+    flange_diameter: try @flange_diameter,
+    flange_distance: try @flange_distance,
+  }
 }
 
 fn Options.wheel(self) -> Wheel {
@@ -107,13 +141,20 @@ fn explain(stop: cli.Error, words: [Str]) -> u8 {
     stop.text()
   }
 
-  io.report(2, "lace: {mistake} (see --help)")
+  refuse(mistake)
 }
+
+fn refuse(mistake: LogLine) -> u8 { io.report(2, "lace: {mistake} (see --help)") }
 
 fn main() -> u8 {
   arguments = Env.args().map(argument => "{argument}")
   words = arguments.map(argument => argument[..])
   options = cli.parse<Options>("lace", words) catch e { return explain(e, words) }
+  missing = options.missing()
+  if not missing.is_empty() {
+    return refuse("the options given also need {system.unquoted_line(missing.join(", "))}")
+  }
+
   wheel = options.wheel()
   limits = Limits { least: options.min_angle, most: options.max_angle }
   findings = search.find(wheel, limits, options.patterns)
@@ -121,5 +162,5 @@ fn main() -> u8 {
     return io.report(1, "lace: {system.unquoted_line(report.why_none(wheel, limits, findings))}")
   }
 
-  print(report.patterns(wheel, limits, findings))
+  print(report.patterns(wheel, limits, findings, options.sizes()))
 }

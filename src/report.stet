@@ -3,6 +3,7 @@ import unicode
 import ./notes { notes_on }
 import ./pattern { Limits, Pattern }
 import ./search { Findings, Found }
+import ./sizes { Sizes }
 import ./tables
 import ./wheel { Wheel }
 
@@ -25,8 +26,11 @@ const key = """
 
   """
 
-pub fn patterns(wheel: Wheel, limits: Limits, findings: Findings) -> Text {
-  var sections: List<Text> = [question(wheel, limits), caution]
+pub fn patterns(wheel: Wheel, limits: Limits, findings: Findings, sizes: Sizes? = none) -> Text {
+  var heading = question(wheel, limits)
+  if sizes is some(given) { heading.add(size_lines(given)) }
+
+  var sections: List<Text> = [heading, caution]
   match findings.missed {
     :nothing => {}
     :more_even => sections.push(
@@ -38,7 +42,7 @@ pub fn patterns(wheel: Wheel, limits: Limits, findings: Findings) -> Text {
 
   sections.push(comparison(findings.best))
   sections.push(key)
-  for index, found in findings.best { sections.push(details(index + 1, found.pattern)) }
+  for index, found in findings.best { sections.push(details(index + 1, found.pattern, sizes)) }
   sections.join("\n")
 }
 
@@ -55,6 +59,15 @@ fn question(wheel: Wheel, limits: Limits) -> Text {
     Flange offset:    {wheel.offset.describe()}
     Spoke angles:     {limits.least.describe()} to {limits.most.describe()}
     Shared symmetry:  {wheel.symmetry()}-fold
+
+    """
+}
+
+fn size_lines(sizes: Sizes) -> Text {
+  """
+    ERD:              {sizes.erd} mm
+    Flange diameter:  {sizes.flange_diameter.describe()}
+    Flange distance:  {sizes.flange_distance.describe()}
 
     """
 }
@@ -86,7 +99,7 @@ fn degree_range(pattern: Pattern) -> Text {
   if least == most { least.degrees() } else { "{least.degrees()} to {most.degrees()}" }
 }
 
-fn details(number: Int, pattern: Pattern) -> Text {
+fn details(number: Int, pattern: Pattern, sizes: Sizes?) -> Text {
   wheel = pattern.mounting.wheel
   sector = "every {wheel.rim_holes / pattern.repeats} rim holes"
   var text = """
@@ -97,7 +110,7 @@ fn details(number: Int, pattern: Pattern) -> Text {
 
     """
   for note in notes_on(pattern) { text.add("Note: {note}\n") }
-  "{text}\n{tables.group_table(pattern)}\n{tables.lacing_table(pattern)}"
+  "{text}\n{tables.group_table(pattern, sizes)}\n{tables.lacing_table(pattern)}"
 }
 
 fn hub_position(pattern: Pattern) -> Text {

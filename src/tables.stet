@@ -1,6 +1,7 @@
 // The tables that a mechanic builds one pattern from. Holes are shown counting from 1.
 import unicode
 import ./pattern { Pattern }
+import ./sizes { Sizes }
 import ./wheel { Flange, Spoke }
 
 // Spokes of one length. The flanges never share a group, since a hub's sides can differ in size.
@@ -79,26 +80,31 @@ fn group_name(all: [Group], group: Group) -> Text {
   }
 }
 
-pub fn group_table(pattern: Pattern) -> Text {
+pub fn group_table(pattern: Pattern, sizes: Sizes? = none) -> Text {
   wheel = pattern.mounting.wheel
   all = groups(pattern)
-  var rows: List<List<Text>> = [
-    ["Group", "Flange", "Spokes", "Turn", "Degrees", "Crosses", "Rim holes"],
-  ]
+  var titles: List<Text> = ["Group", "Flange", "Spokes", "Turn", "Degrees", "Crosses"]
+  if sizes is not none { titles.push("Length mm") }
+  titles.push("Rim holes")
+
+  var rows: List<List<Text>> = [titles]
   for group in all {
     angle = wheel.turn(group.ticks)
-    rows.push([
+    var row: List<Text> = [
       group_name(all, group),
       group.flange.name,
       "{group.spokes.size}",
       "{angle}",
       angle.degrees(),
       angle.decimal(wheel.flange_holes(), 3),
-      hole_list(group.spokes.map(spoke => spoke.rim_hole)),
-    ])
+    ]
+    if sizes is some(given) { row.push(given.spoke_length(group.flange, angle).to_fixed()) }
+    row.push(hole_list(group.spokes.map(spoke => spoke.rim_hole)))
+    rows.push(row)
   }
 
-  unicode.format_table(rows, [:left, :left, :right, :right, :right, :right, :left])
+  numbers = List.filled(titles.size - 3, unicode.Align.right)
+  unicode.format_table(rows, [:left, :left] + numbers + [:left])
 }
 
 pub fn lacing_table(pattern: Pattern) -> Text {
