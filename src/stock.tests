@@ -1,0 +1,52 @@
+// Other modules' tests use this too. The tolerance is in tenths.
+pub fn stocked(text: Str, tolerance: Int = 10) -> Stock {
+  Stock(text, Millimetres { tenths: tolerance })
+}
+
+fn listed(bins: [Bin]) -> Text { bins.map(bin => "{bin.count} of {bin.length}").join(", ") }
+
+test "repeated lengths add up, and comments and blank lines are skipped" {
+  expect listed(stocked("# bin 4\n241.5mm 40\n\n239.5 1\n240.5 0\n239.5mm 3\n").bins)
+    == "4 of 239.5, 0 of 240.5, 40 of 241.5"
+  expect stocked(each("", "\n \t\n", "#250 12")).bins.is_empty()
+}
+
+test "a file may come from any editor" {
+  expect listed(stocked("\u{feff}250\t12\r\n  # spare\r\n 250.0 \t 3 \r\n1 1").bins)
+    == "1 of 1, 15 of 250"
+}
+
+test "the limits are on each line, and not on a length's total" {
+  expect listed(stocked("1000 100000\n1000 100000").bins) == "200000 of 1000"
+}
+
+test "the first bad line is reported, counting those that are skipped" {
+  bad = each(
+    "248 twelve",
+    "248",
+    "248 mm 12",
+    "248 12 # spare",
+    "248,12",
+    "248.25 12",
+    "0.9 12",
+    "1000.1 12",
+    "248 100001",
+    "248 -1",
+    "248 +1",
+    "248 1.5",
+    "248 99999999999999999999",
+  )
+  expect stocked("# bin 1\n\n247 12\n{bad}\nworse") fails BadLine { number: 4 }
+}
+
+fn serving(tolerance: Int, tenths: Int) -> Text {
+  stock = stocked("251.1 1\n248.9 1\n250 1\n251 1\n249 1", tolerance)
+  (first, end) = stock.serving(Millimetres { tenths })
+  stock.bins[first..end].map(bin => "{bin.length}").join(" ")
+}
+
+test "a length serves within the tolerance, ends included" {
+  expect serving(10, 2500) == "249 250 251"
+  expect serving(0, 2500) == "250"
+  expect serving(4, 2495) == "" and serving(50, 2438) == "" and serving(50, 2562) == ""
+}
