@@ -1,6 +1,7 @@
 // A slow model of which patterns are listed, and in what order. It's written from NOTES.md, and
 // shares no code with the program: it lists every balanced lacing of each flange, joins them in
 // every way, and ranks each over the whole wheel.
+import ./shelf { Parts, Shelf }
 
 // `offset` is in the model's own units, and the limits are in degrees.
 pub data Question {
@@ -10,6 +11,7 @@ pub data Question {
   offset: Int,
   least: Int,
   most: Int,
+  stock: (Parts, Shelf)? = none,
 }
 
 // The units in a turn. They're twice as fine as the program's ticks, so that the model also tries
@@ -73,12 +75,25 @@ pub fn spoke_set(wires: [Wire]) -> SpokeSet {
     .sorted()
 }
 
-// The best rank for each set of spokes, among the patterns with the most spokes.
+// The stock lengths for a whole wheel's groups, down the table, or none if it can't be built.
+pub fn Question.stock_lengths(self, wires: [Wire]) -> List<Int>? {
+  (parts, shelf) = @stock else return List<Int>()
+  keys = wires.map(wire => (wire.side, wire.angle.abs())).sorted()
+  shelf.pick(
+    keys
+      .chunks_by(key => key)
+      .map(group => (parts.length(group[0].0, group[0].1, @whole()), group.size))
+  )
+}
+
+// The best rank for each set of spokes, among the buildable patterns with the most spokes.
 pub fn Question.best_ranks(self) -> Map<SpokeSet, Rank> {
   var best = Map<SpokeSet, Rank>(), most_spokes = 1
   for repeats in 2..=@rim_holes {
     if @flange_holes % repeats != 0 or @rim_holes % repeats != 0 { continue }
     if @is_staggered and @rim_holes / repeats % 2 != 0 { continue }
+
+    var buildable = Map<List<(Int, Int)>, Bool>()  // by a sector's flanges and angles
 
     // Turning the hub by two rim holes only renumbers them, even on a staggered rim.
     for twist in 0..2 * @whole() / @rim_holes {
@@ -92,10 +107,22 @@ pub fn Question.best_ranks(self) -> Map<SpokeSet, Rank> {
             continue
           }
 
-          if spokes > most_spokes { best.clear() }
-          most_spokes = spokes
           for left in lefts {
-            for right in matches { @keep_best(edit best, left.wires + right.wires, repeats) }
+            for right in matches {
+              sector = left.wires + right.wires
+              can_build = buildable.get_or_insert_by(
+                sector.map(wire => (wire.side, wire.angle.abs())),
+                () => @stock_lengths(@around(sector, repeats)) is not none,
+              )
+              if not can_build { continue }
+
+              if spokes > most_spokes { best.clear() }
+              most_spokes = spokes
+              wires = @around(sector, repeats)
+              rank = @rank(wires, repeats)
+              edit kept = best.get_or_insert(spoke_set(wires), rank)
+              if rank < kept { kept = rank }
+            }
           }
         }
       }
@@ -105,7 +132,8 @@ pub fn Question.best_ranks(self) -> Map<SpokeSet, Rank> {
   best
 }
 
-fn Question.keep_best(self, edit best: Map<SpokeSet, Rank>, sector: [Wire], repeats: Int) {
+// Repeats a sector around the wheel, and lists the spokes in the rim's order.
+fn Question.around(self, sector: [Wire], repeats: Int) -> List<Wire> {
   var wires = List<Wire>()
   for repeat in 0..repeats {
     for wire in sector {
@@ -118,9 +146,7 @@ fn Question.keep_best(self, edit best: Map<SpokeSet, Rank>, sector: [Wire], repe
   }
 
   wires.sort_by_int(wire => wire.rim_hole)
-  rank = @rank(wires, repeats)
-  edit kept = best.get_or_insert(spoke_set(wires), rank)
-  if rank < kept { kept = rank }
+  wires
 }
 
 // One flange's spokes in a sector, with a bit for each hole that they take.

@@ -4,6 +4,7 @@ import ./pattern { Limits, Pattern }
 import ./score { Score }
 import ./sector { Move, Sector }
 import ./shortlist { Entry, Shortlist, may_follow }
+import ./supply { Supply }
 import ./wheel { Spoke, Wheel }
 
 // The steps allowed for one question, which take a few seconds on a real wheel. The largest wheels
@@ -22,8 +23,15 @@ fn is_worth_trying(hope: Score, shortlist: Shortlist, effort: Effort) -> Bool {
   }
 }
 
-// Returns up to `wanted` patterns, best first. `allowed` replaces the usual effort.
-pub fn find(wheel: Wheel, limits: Limits, wanted: Int, allowed: Int? = none) -> Findings {
+// Returns up to `wanted` patterns, best first. `allowed` replaces the usual effort. With a supply,
+// only the patterns that it can build count.
+pub fn find(
+  wheel: Wheel,
+  limits: Limits,
+  wanted: Int,
+  allowed: Int? = none,
+  supply: Supply? = none,
+) -> Findings {
   // The patterns are for the wheel and the limits that were asked about.
   claim every found in result.best {
     found.pattern.mounting.wheel == wheel and found.pattern.limits == limits
@@ -46,9 +54,10 @@ pub fn find(wheel: Wheel, limits: Limits, wanted: Int, allowed: Int? = none) -> 
 
     for mounting in wheel.mountings() {
       // Each search gets an equal share of what's left, so large sectors get what small ones spare.
-      var sector = Sector(mounting, limits, repeats), effort = Effort(steps_left / searches_left)
+      var sector = Sector(mounting, limits, repeats, supply)
+      var effort = Effort(steps_left / searches_left)
       if sector.best_hope(edit effort) is some(hope) {
-        explore(edit sector, hope, edit shortlist, edit effort)
+        explore(edit sector, hope, supply, edit shortlist, edit effort)
         if effort.missed() != :nothing { has_stopped_early = true }
         if effort.missed() == :more_spokes { untried_spokes = max(untried_spokes, hope.spokes) }
       }
@@ -81,7 +90,13 @@ pub fn find(wheel: Wheel, limits: Limits, wanted: Int, allowed: Int? = none) -> 
 }
 
 // Offers every way to finish the sector that could earn a place, and leaves the sector as it was.
-fn explore(edit sector: Sector, best_hope: Score, edit shortlist: Shortlist, edit effort: Effort) {
+fn explore(
+  edit sector: Sector,
+  best_hope: Score,
+  supply: Supply?,
+  edit shortlist: Shortlist,
+  edit effort: Effort,
+) {
   claim sector.mounting == old sector.mounting and shortlist.capacity == old shortlist.capacity
   claim if (old shortlist).is_for(sector.mounting.wheel) { shortlist.is_for(sector.mounting.wheel) }
 
@@ -105,14 +120,25 @@ fn explore(edit sector: Sector, best_hope: Score, edit shortlist: Shortlist, edi
     if not is_worth_trying(hope, shortlist, effort) { break }
 
     sector.apply(move)
+    if move is not :skip(_) and not is_in_stock(sector, supply, edit effort) {
+      sector.undo(move)
+      continue
+    }
+
     if move is not :skip(_) and sector.is_pattern() {
       effort.spend(sector.mounting.wheel.rim_holes + shortlist.entries.size)
       shortlist.offer(entry_for(sector))
     }
 
-    explore(edit sector, hope, edit shortlist, edit effort)
+    explore(edit sector, hope, supply, edit shortlist, edit effort)
     sector.undo(move)
   }
+}
+
+fn is_in_stock(sector: Sector, supply: Supply?, edit effort: Effort) -> Bool {
+  given = supply else return true
+  effort.spend(sector.slots.size)
+  given.can_build(sector.mounting.wheel, sector.repeats, sector.spokes(), edit effort)
 }
 
 fn entry_for(sector: Sector) -> Entry {

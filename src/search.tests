@@ -1,5 +1,9 @@
+import random
 import tasks
 import ./ranking { Question, Rank, SpokeSet }
+import ./shelf { Parts, Shelf }
+import ./sizes { sized }
+import ./stock { stocked }
 import ./turn { Turn }
 
 fn usual(hub_holes: Int, rim_holes: Int) -> Wheel {
@@ -165,15 +169,25 @@ fn question(hub: Int, rim: Int, quarters: Int, least: Int, most: Int) -> Questio
   }
 }
 
-fn ask(asked: Question, wanted: Int, allowed: Int?) -> Findings {
-  wheel = Wheel {
+fn wheel_of(asked: Question) -> Wheel {
+  Wheel {
     hub_holes: 2 * asked.flange_holes,
     rim_holes: asked.rim_holes,
     offset: Turn(asked.offset, asked.whole()),
     is_staggered: asked.is_staggered,
   }
+}
 
-  find(wheel, degrees(asked.least, asked.most), wanted, allowed)
+fn supply_of(asked: Question) -> Supply? {
+  (Parts { erd, diameters, distances }, shelf) = try asked.stock
+  Supply {
+    sizes: sized(erd, "{diameters[0]},{diameters[1]}", "{distances[0]},{distances[1]}"),
+    stock: stocked(shelf.text(), shelf.tolerance),
+  }
+}
+
+fn ask(asked: Question, wanted: Int, allowed: Int?) -> Findings {
+  find(wheel_of(asked), degrees(asked.least, asked.most), wanted, allowed, supply_of(asked))
 }
 
 // Has the model rank each pattern from its holes, and checks the score that goes with it.
@@ -183,6 +197,7 @@ fn ranked(asked: Question, findings: Findings) -> List<(SpokeSet, Rank)> {
     wires = pattern.spokes
       .map(spoke => asked.wire(twist, Int(spoke.flange), spoke.hub_hole, spoke.rim_hole))
       .sorted_by(wire => wire.rim_hole)
+    expect asked.stock_lengths(wires) is not none
     rank = asked.rank(wires, pattern.repeats)
     expect score == Score {
       spokes: wires.size,
@@ -333,4 +348,41 @@ test "a little effort takes little time, whatever is asked" (
   asked = Question { ..question(2 * flange_holes, rim_holes, 0, min(a, b), max(a, b)), offset }
   limits = tasks.Limits { cpu: :total(3s) }
   expect tasks.isolated(limits, () => ask(asked, wanted, allowed: 3_000_000).missed) succeeds
+}
+
+// Draws a hub's sizes, and a few stock lengths that are near those of spokes within the limits.
+fn with_stock(asked: Question, seed: Int) -> Question {
+  var rng = random.new(u64(seed + 100 * asked.flange_holes + 10_000 * asked.rim_holes + asked.most))
+  parts = Parts {
+    erd: 530,
+    diameters: [50, 50 + 15 * rng.below(2)],
+    distances: [30, 30 - 10 * rng.below(2)],
+  }
+
+  lines = List.filled_by(1 + rng.below(7), _ => {
+    angle = asked.least + rng.below(asked.most - asked.least + 1)
+    (parts.length(rng.below(2), angle, 360), rng.below(asked.flange_holes + 6))
+  })
+
+  Question { ..asked, stock: (parts, Shelf { lines, tolerance: 5 + rng.below(46) }) }
+}
+
+test "with a stock, lists the best patterns that can be built" {
+  set_time_limit(120s)
+  (least, most) = each((0, 60), (20, 70), (0, 179))
+  asked = question(each(8, 12, 16), each(8, 9, 12), each(0..3), least, most)
+  expect_best_in_order(with_stock(asked, each(0..3)))
+}
+
+test "and does so for a workshop's parts" {
+  set_time_limit(120s)
+  (hub, rim) = each((36, 24), (24, 36), (32, 24), (28, 24), (36, 28), (20, 24))
+  expect_best_in_order(with_stock(question(hub, rim, 2, 40, 80), each(0..3)), longest: 30)
+}
+
+test "with a stock, the search still owns up to all that it missed" {
+  set_time_limit(120s)
+  (least, most) = each((0, 60), (40, 80))
+  asked = question(each(12, 16, 20), each(12, 16), 2, least, most)
+  expect expect_honest_stops(with_stock(asked, each(0..3))).has(:nothing)
 }

@@ -5,6 +5,7 @@
 import ./effort { Effort }
 import ./pattern { Limits }
 import ./score { Laced, Score, Slot }
+import ./supply { Supply }
 import ./wheel { Flange, Hole, Mounting, Spoke }
 
 // Leaning spokes are only added in opposite pairs, so each flange is balanced after every move.
@@ -27,16 +28,27 @@ type Side {
   spokes: Int = 0,
 }
 
-pub fn Sector.new(mounting: Mounting, limits: Limits, repeats: Int) -> Sector {
+pub fn Sector.new(
+  mounting: Mounting,
+  limits: Limits,
+  repeats: Int,
+  supply: Supply? = none,
+) -> Sector {
   Sector {
     mounting,
     repeats,
     slots: List.filled(mounting.wheel.rim_holes / repeats, Slot.open),
-    sides: Flange.all.map(flange => Side(mounting, limits, repeats, flange)),
+    sides: Flange.all.map(flange => Side(mounting, limits, repeats, flange, supply)),
   }
 }
 
-fn Side.new(mounting: Mounting, limits: Limits, repeats: Int, flange: Flange) -> Side {
+fn Side.new(
+  mounting: Mounting,
+  limits: Limits,
+  repeats: Int,
+  flange: Flange,
+  supply: Supply?,
+) -> Side {
   rim_holes = mounting.wheel.rim_holes / repeats
   hub_holes = mounting.wheel.flange_holes() / repeats
   var by_angle = Map<Int, List<Laced>>()
@@ -48,6 +60,14 @@ fn Side.new(mounting: Mounting, limits: Limits, repeats: Int, flange: Flange) ->
         by_angle.get_or_insert(angle, []).push(Laced { spoke, angle })
       }
     }
+  }
+
+  // An angle is no use unless one length has a spoke, or a pair, for every repeat.
+  if supply is some(given) {
+    by_angle.retain((angle, _) => {
+      given.largest_group(mounting.wheel, flange, angle)
+        >= if angle == 0 { repeats } else { 2 * repeats }
+    })
   }
 
   // Spokes that can never be matched are left out, so that `best_hope` doesn't count on them.

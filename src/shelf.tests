@@ -1,6 +1,18 @@
 // A slow model of which stock lengths a pattern takes. It's written from the ticket's words, and
 // shares no code with the program. All lengths are in tenths of a millimetre.
 
+// A wheel's sizes in millimetres, with the left flange's first.
+pub data Parts { erd: Int, diameters: [Int; 2], distances: [Int; 2] }
+
+// Measures between the holes' coordinates. `side` is 0 for the left flange.
+pub fn Parts.length(self, side: Int, angle: Int, whole: Int) -> Int {
+  radians = (360.0 * F64(angle) / F64(whole)).to_radians()
+  radius = F64(@diameters[side]) / 2.0
+  (x, y, z) =
+    (F64(@erd) / 2.0 - radius * radians.cos(), radius * radians.sin(), F64(@distances[side]))
+  (10.0 * (x * x + y * y + z * z).sqrt() - 11.5).to_int() else panic("that's a length")
+}
+
 // Each line is a length and a count.
 pub data Shelf { lines: List<(Int, Int)>, tolerance: Int }
 
