@@ -76,7 +76,7 @@ fn comparison(best: [Found]) -> Text {
   var rows: List<List<Text>> = [
     ["Pattern", "Spokes", "Repeats", "Groups", "Gap", "Same flange", "Same lean", "Degrees"],
   ]
-  for index, Found { pattern, score } in best {
+  for index, Found { pattern, score, .. } in best {
     rows.push([
       "{index + 1}",
       "{pattern.spokes.size}",

@@ -1,7 +1,8 @@
 // Finds the best patterns for a wheel, by a branch-and-bound search of one sector at a time.
 import ./effort { Effort, Missed }
+import ./millimetres { Millimetres }
 import ./pattern { Limits, Pattern }
-import ./score { Score }
+import ./score { Laced, Score }
 import ./sector { Move, Sector }
 import ./shortlist { Entry, Shortlist, may_follow }
 import ./supply { Supply }
@@ -9,11 +10,20 @@ import ./wheel { Spoke, Wheel }
 
 // The steps allowed for one question, which take a few seconds on a real wheel. The largest wheels
 // need more, just to be laced once.
-fn usual_effort(wheel: Wheel) -> Int { 2_000_000_000 + 6000 * wheel.hub_holes * wheel.rim_holes }
+pub fn usual_effort(wheel: Wheel) -> Int {
+  2_000_000_000 + 6000 * wheel.hub_holes * wheel.rim_holes
+}
 
-pub data Found { pattern: Pattern, score: Score }
+// `stock_lengths` has one for each group, down the pattern's table. Only `buildable.find` adds
+// them, and `stocked`.
+pub data Found { pattern: Pattern, score: Score, stock_lengths: List<Millimetres>? = none }
 
-pub data Findings { best: List<Found>, missed: Missed }
+pub data Findings { best: List<Found>, missed: Missed, stocked: Stocked? = none }
+
+// The stock's tolerance, and how the same question is answered without a stock.
+pub data Stocked { tolerance: Millimetres, spokes_without: Int, missed_without: Missed }
+
+pub fn Findings.most_spokes(self) -> Int { @best.first()?.pattern.spokes.size else 0 }
 
 fn is_worth_trying(hope: Score, shortlist: Shortlist, effort: Effort) -> Bool {
   match effort.missed() {
@@ -24,13 +34,15 @@ fn is_worth_trying(hope: Score, shortlist: Shortlist, effort: Effort) -> Bool {
 }
 
 // Returns up to `wanted` patterns, best first. `allowed` replaces the usual effort. With a supply,
-// only the patterns that it can build count.
+// only the patterns that it can build count. `known` are some that it can, which give the search a
+// head start, and aren't lost if it stops early.
 pub fn find(
   wheel: Wheel,
   limits: Limits,
   wanted: Int,
   allowed: Int? = none,
   supply: Supply? = none,
+  known: [Found] = [],
 ) -> Findings {
   // The patterns are for the wheel and the limits that were asked about.
   claim every found in result.best {
@@ -53,6 +65,12 @@ pub fn find(
     invariant shortlist.is_for(wheel) and shortlist.capacity == wanted
 
     for mounting in wheel.mountings() {
+      for Found { pattern, score, .. } in known {
+        if pattern.mounting == mounting and pattern.repeats == repeats {
+          shortlist.offer(Entry(mounting, repeats, first_sector(pattern), score))
+        }
+      }
+
       // Each search gets an equal share of what's left, so large sectors get what small ones spare.
       var sector = Sector(mounting, limits, repeats, supply)
       var effort = Effort(steps_left / searches_left)
@@ -143,6 +161,12 @@ fn is_in_stock(sector: Sector, supply: Supply?, edit effort: Effort) -> Bool {
 
 fn entry_for(sector: Sector) -> Entry {
   Entry(sector.mounting, sector.repeats, sector.spokes(), sector.score())
+}
+
+// The sector that a pattern was made from.
+pub fn first_sector(pattern: Pattern) -> List<Laced> {
+  spokes = pattern.spokes.first_items(pattern.spokes.size / pattern.repeats)
+  spokes.map(spoke => Laced { spoke, angle: pattern.mounting.angle(spoke) })
 }
 
 // Repeats the sector's spokes, which keeps them in the rim's order.

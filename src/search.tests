@@ -1,5 +1,6 @@
 import random
 import tasks
+import ./buildable
 import ./ranking { Question, Rank, SpokeSet }
 import ./shelf { Parts, Shelf }
 import ./sizes { sized }
@@ -187,17 +188,19 @@ fn supply_of(asked: Question) -> Supply? {
 }
 
 fn ask(asked: Question, wanted: Int, allowed: Int?) -> Findings {
-  find(wheel_of(asked), degrees(asked.least, asked.most), wanted, allowed, supply_of(asked))
+  (wheel, limits) = (wheel_of(asked), degrees(asked.least, asked.most))
+  supply = supply_of(asked) else return find(wheel, limits, wanted, allowed)
+  buildable.find(wheel, limits, wanted, supply, allowed)
 }
 
 // Has the model rank each pattern from its holes, and checks the score that goes with it.
 fn ranked(asked: Question, findings: Findings) -> List<(SpokeSet, Rank)> {
-  findings.best.map((Found { pattern, score }) => {
+  findings.best.map((Found { pattern, score, stock_lengths }) => {
     twist = 2 * Int(pattern.mounting.left)
     wires = pattern.spokes
       .map(spoke => asked.wire(twist, Int(spoke.flange), spoke.hub_hole, spoke.rim_hole))
       .sorted_by(wire => wire.rim_hole)
-    expect asked.stock_lengths(wires) is not none
+    expect asked.stock_lengths(wires) == (stock_lengths else []).map(length => length.tenths)
     rank = asked.rank(wires, pattern.repeats)
     expect score == Score {
       spokes: wires.size,

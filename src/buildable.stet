@@ -1,0 +1,96 @@
+// Answers a question that has a stock. It takes two searches at most: one without the stock, which
+// the answer is compared with, and one with it.
+import ./effort { Effort, Missed }
+import ./kit { builds }
+import ./pattern { Limits }
+import ./search { Findings, Found, Stocked }
+import ./shortlist { may_follow }
+import ./supply { Supply }
+import ./wheel { Wheel }
+
+// Like `search.find`, but each pattern has its stock lengths. `allowed` replaces the usual effort
+// of one search, and all that's done for the stock shares that much again.
+pub fn find(
+  wheel: Wheel,
+  limits: Limits,
+  wanted: Int,
+  supply: Supply,
+  allowed: Int? = none,
+) -> Findings {
+  // Every pattern can be built from the stock, with the lengths that it's given.
+  claim every found in result.best {
+    found.stock_lengths is some(lengths) and builds(supply, found.pattern, lengths)
+  }
+
+  // What `search.find` says of its list holds for this one too.
+  claim every found in result.best {
+    found.pattern.mounting.wheel == wheel and found.pattern.limits == limits
+  }
+
+  claim result.best.size <= wanted
+  claim every j in 0..result.best.size {
+    every i in 0..j { may_follow(result.best[j].score, result.best[i].score) }
+  }
+
+  steps = allowed else search.usual_effort(wheel)
+  unstocked = search.find(wheel, limits, wanted, steps)
+  var effort = Effort(steps / 10)
+  known = unstocked.best.filter(found => is_known_to_build(supply, found, edit effort))
+
+  // If the stock builds the whole list, there's no need to look further. That also keeps the
+  // lacings as they are where the first search stopped early, and a second might stop elsewhere.
+  builds_all = known.size == unstocked.best.size
+  search_steps = if builds_all { 0 } else { steps / 10 * 8 }
+  findings = if builds_all {
+    unstocked
+  } else {
+    search.find(wheel, limits, wanted, search_steps, supply, known)
+  }
+
+  best = with_lengths(findings.best, supply, Effort(steps - search_steps - effort.spent))
+  missed: Missed = if best.size == findings.best.size {
+    findings.missed
+  } else if best.is_empty() or findings.missed == :more_spokes {
+    :more_spokes
+  } else {
+    :more_even
+  }
+
+  stocked = Stocked {
+    tolerance: supply.stock.tolerance,
+    spokes_without: unstocked.most_spokes(),
+    missed_without: unstocked.missed,
+  }
+
+  Findings { best, missed, stocked }
+}
+
+fn is_known_to_build(supply: Supply, found: Found, edit effort: Effort) -> Bool {
+  pattern = found.pattern
+  supply.can_build(
+    pattern.mounting.wheel,
+    pattern.repeats,
+    search.first_sector(pattern),
+    edit effort,
+  )
+}
+
+// Gives each pattern its lengths, and cuts the list short where the effort runs out.
+fn with_lengths(buildable: [Found], supply: Supply, take effort: Effort) -> List<Found> {
+  claim result.size <= buildable.size
+  claim every at, found in result {
+    found.pattern == buildable[at].pattern
+      and found.score == buildable[at].score
+      and found.stock_lengths is some(lengths)
+      and builds(supply, found.pattern, lengths)
+  }
+
+  var best = List<Found>()
+  for found in buildable {
+    chosen = kit.choose(supply, found.pattern, edit effort) catch _ { break }
+    lengths = chosen else panic("the search only lists what can be built")
+    best.push(Found { ..found, stock_lengths: lengths })
+  }
+
+  best
+}

@@ -1,0 +1,38 @@
+import ./pattern { Pattern }
+import ./sizes { sized }
+import ./stock { stocked }
+import ./turn { Turn }
+
+fn usual(hub_holes: Int, rim_holes: Int) -> Wheel {
+  Wheel { hub_holes, rim_holes, offset: Turn(1, hub_holes) }
+}
+
+fn crossed() -> Limits { Limits { least: Turn(1, 9), most: Turn(2, 9) } }
+
+fn supply_of(text: Str) -> Supply {
+  Supply { sizes: sized(530, "50", "30,20"), stock: stocked(text) }
+}
+
+fn lacings(findings: Findings) -> List<Pattern> { findings.best.map(found => found.pattern) }
+
+test "a stock that can build everything changes no lacing, even if the search stops early" {
+  everything = supply_of(List.filled_by(40, index => "{235 + index} 1000\n").join(""))
+  wheel = usual(each(36, 40), each(24, 32, 36))
+  allowed = each(60_000, 200_000, 10_000_000)
+  without = search.find(wheel, crossed(), 3, allowed)
+  findings = find(wheel, crossed(), 3, everything, allowed)
+  expect lacings(findings) == lacings(without) and findings.missed == without.missed
+}
+
+test "the best pattern keeps its lacing if the stock builds it, and not the rest of the list" {
+  without = search.find(usual(36, 24), crossed(), 3)
+  findings = find(usual(36, 24), crossed(), 3, supply_of("251 18\n254 6"))
+  expect lacings(findings) != lacings(without)
+  expect lacings(findings)[0] == lacings(without)[0]
+}
+
+test "a search with no effort to spare still lists the patterns that it was told of" {
+  known = search.find(usual(36, 24), crossed(), 1)
+  findings = search.find(usual(36, 24), crossed(), 3, 1, supply_of("251 18\n254 6"), known.best)
+  expect findings.best == known.best and findings.missed != :nothing
+}
