@@ -42,12 +42,12 @@ pub fn find(
   builds_all = known.size == unstocked.best.size
   search_steps = if builds_all { 0 } else { steps / 10 * 8 }
   findings = if builds_all {
-    unstocked
+    copy unstocked
   } else {
     search.find(wheel, limits, wanted, search_steps, supply, known)
   }
 
-  best = with_lengths(findings.best, supply, Effort(steps - search_steps - effort.spent))
+  best = with_lengths(findings.best, supply, steps - search_steps - effort.spent)
   missed: Missed = if best.size == findings.best.size {
     findings.missed
   } else if best.is_empty() or findings.missed == :more_spokes {
@@ -76,7 +76,7 @@ fn is_known_to_build(supply: Supply, found: Found, edit effort: Effort) -> Bool 
 }
 
 // Gives each pattern its lengths, and cuts the list short where the effort runs out.
-fn with_lengths(buildable: [Found], supply: Supply, take effort: Effort) -> List<Found> {
+fn with_lengths(buildable: [Found], supply: Supply, allowed: Int) -> List<Found> {
   claim result.size <= buildable.size
   claim every at, found in result {
     found.pattern == buildable[at].pattern
@@ -85,7 +85,7 @@ fn with_lengths(buildable: [Found], supply: Supply, take effort: Effort) -> List
       and builds(supply, found.pattern, lengths)
   }
 
-  var best = List<Found>()
+  var best = List<Found>(), effort = Effort(allowed)
   for found in buildable {
     chosen = kit.choose(supply, found.pattern, edit effort) catch _ { break }
     lengths = chosen else panic("the search only lists what can be built")

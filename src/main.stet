@@ -2,11 +2,15 @@
 import cli
 import io
 import system
+import ./buildable
+import ./millimetres { Millimetres }
 import ./offset { Offset, expected_form }
 import ./pattern { Limits }
 import ./report
 import ./search
 import ./sizes { ByFlange, Erd, FlangeDistance, Sizes, fits_in_rim }
+import ./stock { BadLine, Stock, Tolerance }
+import ./supply { Supply }
 import ./turn { Turn }
 import ./wheel { HubHoles, RimHoles, Wheel }
 
@@ -22,6 +26,9 @@ type PatternCount = Int where 1 <= it <= 100
 // A SIZE is in millimetres, with one decimal at most (44.5 or 44.5mm). For spoke lengths,
 // give --erd, --flange-diameter and --flange-distance together. The last two take one
 // size for both flanges, or LEFT,RIGHT.
+// With the sizes, --stock lists only the patterns that your spokes can build. Each line
+// of its FILE has a length and a count (250.5 12). Blank lines and lines that start
+// with # are skipped.
 data Options {
   hub: HubHoles,  // holes in the hub, on both flanges together
   rim: RimHoles,  // holes in the rim, without the valve's
@@ -34,6 +41,9 @@ data Options {
   erd: Erd?,                         // the effective rim diameter (100 to 1000)
   flange_diameter: ByFlange?,        // through the holes' centres (10 up to the ERD less 50)
   flange_distance: FlangeDistance?,  // from the rim's centre line (0 to 200)
+  stock: Text?,                      // the spokes on the shelf
+  // how far a stock length may be from a group's (0 to 5) (1 by default)
+  tolerance: Tolerance?,
 }
   where is_within_spacing(offset, hub),
     "--offset must be an angle, and less than the one between a flange's holes",
@@ -51,7 +61,9 @@ Options is cli.Cli {
   patterns as "--patterns N",
   erd as "--erd SIZE",
   flange_diameter as "--flange-diameter SIZE",
-  flange_distance as "--flange-distance SIZE"
+  flange_distance as "--flange-distance SIZE",
+  stock as "--stock FILE",
+  tolerance as "--tolerance SIZE"
 }
 
 // Every hub has a right hole within this angle of a left one, so a larger offset is a mistake.
@@ -66,11 +78,14 @@ fn is_within_rim(diameter: ByFlange?, erd: Erd?) -> Bool {
 
 // Lists the options that are left out, although one that was given needs them.
 fn Options.missing(self) -> List<Text> {
-  needs_sizes = @erd is not none or @flange_diameter is not none or @flange_distance is not none
+  needs_stock = @stock is not none or @tolerance is not none
+  needs_sizes =
+    needs_stock or @erd is not none or @flange_diameter is not none or @flange_distance is not none
   var names = List<Text>()
   if needs_sizes and @erd is none { names.push("--erd") }
   if needs_sizes and @flange_diameter is none { names.push("--flange-diameter") }
   if needs_sizes and @flange_distance is none { names.push("--flange-distance") }
+  if needs_stock and @stock is none { names.push("--stock") }
   names
 }
 
@@ -80,6 +95,27 @@ fn Options.sizes(self) -> Sizes? {
     flange_diameter: try @flange_diameter,
     flange_distance: try @flange_distance,
   }
+}
+
+// Reads the stock file, if one was given.
+fn Options.supply(self) -> Supply? {
+  name = try @stock
+  sizes = @sizes() else panic("--stock is refused without the sizes")
+
+  // A comment may be in any encoding, and a stray byte elsewhere makes a bad line.
+  text = io.read(stock_path(name), max_bytes: stock.max_file_bytes).utf8_lossy()
+  Supply { sizes, stock: Stock(text, @tolerance else Millimetres { tenths: 10 }) }
+}
+
+// Only an argument itself can be a path, and `cli.parse` returns a copy. `cli.read` would keep it,
+// but can print, which only `print` may do.
+fn stock_path(name: Str) -> Path {
+  for argument in Env.args() {
+    if argument[..] == name { return "{argument}" }
+    if argument.after_prefix("--stock=") is some(value) and value[..] == name { return "{value}" }
+  }
+
+  panic("the stock's name came from an argument")
 }
 
 fn Options.wheel(self) -> Wheel {
@@ -155,9 +191,24 @@ fn main() -> u8 {
     return refuse("the options given also need {system.unquoted_line(missing.join(", "))}")
   }
 
+  supply = options.supply() catch e {
+    return match e {
+      io.Error { reason: :too_large, .. } => refuse("--stock: the file is over 100,000 bytes")
+      io.Error(unreadable) => refuse("--stock: {unreadable}")
+      BadLine { number } => refuse(
+        "--stock: line {number} must be a length (1 to 1000 mm, with one decimal at most), blanks, and a count (0 to 100000)"
+      )
+    }
+  }
+
   wheel = options.wheel()
   limits = Limits { least: options.min_angle, most: options.max_angle }
-  findings = search.find(wheel, limits, options.patterns)
+  findings = if supply is some(given) {
+    buildable.find(wheel, limits, options.patterns, given)
+  } else {
+    search.find(wheel, limits, options.patterns)
+  }
+
   if findings.best.is_empty() {
     return io.report(1, "lace: {system.unquoted_line(report.why_none(wheel, limits, findings))}")
   }

@@ -1,5 +1,5 @@
 // These tests run the real main on a simulated machine.
-import server/scenarios { CommandResult, run_command }
+import server/scenarios { CommandResult, read_file, run_command, write_file }
 
 fn with_tool(scene: fn()) { scenarios.run(main, autostart: false, scene) }
 
@@ -345,5 +345,113 @@ test "a size is accepted up to its limits, and no further" with scenarios {
     for distance in ["200.1,20", "20,200.1", "-1", "30,"] {
       expect_refusal(with_sizes("530", "50", distance), "--flange-distance")
     }
+  })
+}
+
+const stock_36_24: [u8] = embed "../test/expected/stock-hub-36-rim-24.txt"
+const stock_16_12: [u8] = embed "../test/expected/stock-hub-16-rim-12.txt"
+
+const one_angle = "{first_parts} --min-angle 47.5 --max-angle 47.5"
+const usual_angles = "{first_parts} --min-angle 40 --max-angle 80"
+
+fn run_with_stock(arguments: Str, stock: Str) -> CommandResult {
+  write_file("stock.txt", stock)
+  outcome = run_command("{arguments} --stock stock.txt")
+  expect read_file("stock.txt") == stock
+  outcome
+}
+
+test "a stock gives each group a length, and leaves one for the next" with scenarios {
+  with_tool(() => {
+    expect run_with_stock("{one_angle} {measured} --tolerance 0.6", "249 12\n250 12\n")
+      == CommandResult { stdout: stock_36_24.utf8_lossy() }
+  })
+}
+
+test "a tie goes to the shorter length, and what to take comes before the notes" with scenarios {
+  question = "--hub 16 --rim 12 --min-angle 0 --max-angle 10 --patterns 1"
+  with_tool(() => {
+    expect run_with_stock(
+      "{question} --erd 530 --flange-diameter 50 --flange-distance 28.6 --tolerance 2",
+      "# bin 4\n241.5mm 40\n\n239.5 1\n240.5 0\n239.5 3\n",
+    ) == CommandResult { stdout: stock_16_12.utf8_lossy() }
+  })
+}
+
+test "a stock can build a pattern that isn't listed without it" with scenarios {
+  with_tool(() => {
+    printed = run_with_stock("{usual_angles} {measured}", "250 12\n252 12\n").stdout
+    expect printed.contains("Stock tolerance:  1 mm\n") and not printed.contains("Without --stock")
+    expect printed.contains("Pattern 1: 24 spokes") and not printed.contains("Pattern 2")
+    expect printed.contains("Take from stock: 12 of 250 mm, 12 of 252 mm\n")
+  })
+}
+
+test "says how many spokes the wheel would take without the stock" with scenarios {
+  with_tool(() => {
+    printed = run_with_stock("{usual_angles} {measured}", "246 12\n264 12\n").stdout
+    expect printed.contains("\n\nWithout --stock, this wheel takes 24 spokes.\n\nPattern  Spokes")
+    expect printed.contains("Pattern 1: 12 spokes") and not printed.contains("Pattern 2")
+  })
+}
+
+test "says that the stock builds nothing, unless nothing could" with scenarios {
+  with_tool(() => {
+    for stock in ["249 12\n250 12\n", ""] {
+      expect run_with_stock("{one_angle} {measured} --tolerance 0.5", stock) == no_pattern(
+        "no pattern can be built from this stock. Without --stock, this wheel takes 24 spokes."
+      )
+    }
+
+    for question in [
+      "--hub 18 --rim 32 --min-angle 0 --max-angle 90",
+      "--hub 36 --rim 24 --offset 7deg --min-angle 0 --max-angle 90",
+      "--hub 36 --rim 36 --min-angle 56 --max-angle 59.9",
+    ] {
+      expect run_with_stock("{question} {measured}", "250 99") == run_command(question)
+    }
+  })
+}
+
+test "a stock needs the sizes, and a tolerance needs a stock" with scenarios {
+  with_tool(() => {
+    write_file("stock.txt", "247 24\n")
+    expect_refusal(
+      "{one_angle} --stock stock.txt",
+      "need --erd, --flange-diameter, --flange-distance (",
+    )
+    expect_refusal("{one_angle} {measured} --tolerance 1", "need --stock (")
+    expect run_command("{one_angle} {measured} --stock stock.txt --tolerance 5mm").exit_code == 0
+    for tolerance in ["5.1", "0.25", "-1", "1,1"] {
+      expect_refusal(
+        "{one_angle} {measured} --stock stock.txt --tolerance {tolerance}",
+        "--tolerance",
+      )
+    }
+  })
+}
+
+test "the stock's name may be joined to its option, and the last one counts" with scenarios {
+  with_tool(() => {
+    write_file("empty.txt", "")
+    write_file("stock.txt", "249 24\n")
+    expect run_command("{one_angle} {measured} --stock empty.txt --stock=stock.txt").exit_code == 0
+    expect run_command("{one_angle} {measured} --stock=stock.txt --stock empty.txt").exit_code == 1
+    expect_refusal("{one_angle} {measured} --stock=", "--stock")
+  })
+}
+
+test "a stock file that's missing, too large or has a bad line is refused" with scenarios {
+  with_tool(() => {
+    arguments = "{one_angle} {measured} --stock stock.txt"
+    expect_refusal(arguments, "no such file")
+    write_file("stock.txt", "# bin 1\n247 12\n248 twelve\n")
+    expect_refusal(arguments, "line 3 ")
+    write_file("stock.txt", concat(["# ", [u8(0xe9)], "\n249 24", [u8(0xe9)]]))
+    expect_refusal(arguments, "line 2 ")
+    write_file("stock.txt", "249 24\n".pad_end(100_000, '#'))
+    expect run_command(arguments).exit_code == 0
+    write_file("stock.txt", "249 24\n".pad_end(100_001, '#'))
+    expect_refusal(arguments, "100,000 bytes")
   })
 }

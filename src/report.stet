@@ -1,8 +1,9 @@
 // Words the answer: the patterns that were found, or why there are none.
 import unicode
+import ./kit
 import ./notes { notes_on }
 import ./pattern { Limits, Pattern }
-import ./search { Findings, Found }
+import ./search { Findings, Found, Stocked }
 import ./sizes { Sizes }
 import ./tables
 import ./wheel { Wheel }
@@ -29,21 +30,40 @@ const key = """
 pub fn patterns(wheel: Wheel, limits: Limits, findings: Findings, sizes: Sizes? = none) -> Text {
   var heading = question(wheel, limits)
   if sizes is some(given) { heading.add(size_lines(given)) }
+  if findings.stocked is some(stocked) { heading.add("Stock tolerance:  {stocked.tolerance} mm\n") }
 
   var sections: List<Text> = [heading, caution]
   match findings.missed {
     :nothing => {}
     :more_even => sections.push(
-      "No pattern has more spokes, but the search stopped early and may have missed a more even one.\n"
+      "{no_pattern(findings)} has more spokes, but the search stopped early and may have missed a more even one.\n"
     )
     :more_spokes =>
       sections.push("The search stopped early, and may have missed a pattern with more spokes.\n")
   }
 
+  if findings.stocked is some(stocked) and stocked.spokes_without > findings.most_spokes() {
+    sections.push("{without_stock(stocked)}\n")
+  }
+
   sections.push(comparison(findings.best))
   sections.push(key)
-  for index, found in findings.best { sections.push(details(index + 1, found.pattern, sizes)) }
+  for index, found in findings.best { sections.push(details(index + 1, found, sizes)) }
   sections.join("\n")
+}
+
+// The search for what a stock can build says nothing of other patterns.
+fn no_pattern(findings: Findings) -> Str {
+  stocked = findings.stocked else return "No pattern"
+  if stocked.spokes_without > findings.most_spokes() or stocked.missed_without == :more_spokes {
+    "No pattern that the stock can build"
+  } else {
+    "No pattern"
+  }
+}
+
+fn without_stock(stocked: Stocked) -> Text {
+  "Without --stock, this wheel takes {stocked.spokes_without} spokes."
 }
 
 fn question(wheel: Wheel, limits: Limits) -> Text {
@@ -99,7 +119,8 @@ fn degree_range(pattern: Pattern) -> Text {
   if least == most { least.degrees() } else { "{least.degrees()} to {most.degrees()}" }
 }
 
-fn details(number: Int, pattern: Pattern, sizes: Sizes?) -> Text {
+fn details(number: Int, found: Found, sizes: Sizes?) -> Text {
+  pattern = found.pattern
   wheel = pattern.mounting.wheel
   sector = "every {wheel.rim_holes / pattern.repeats} rim holes"
   var text = """
@@ -109,8 +130,12 @@ fn details(number: Int, pattern: Pattern, sizes: Sizes?) -> Text {
     Empty right hub holes: {tables.empty_hub_holes(pattern, :right)}
 
     """
+  if found.stock_lengths is some(lengths) {
+    text.add("Take from stock: {kit.picking_list(pattern, lengths)}\n")
+  }
+
   for note in notes_on(pattern) { text.add("Note: {note}\n") }
-  "{text}\n{tables.group_table(pattern, sizes)}\n{tables.lacing_table(pattern)}"
+  "{text}\n{tables.group_table(pattern, sizes, found.stock_lengths)}\n{tables.lacing_table(pattern)}"
 }
 
 fn hub_position(pattern: Pattern) -> Text {
@@ -132,6 +157,14 @@ pub fn why_none(wheel: Wheel, limits: Limits, findings: Findings) -> Text {
   } else if wheel.mountings().is_empty() {
     step = wheel.offset_step().describe()
     "no pattern can balance both flanges, because the offset isn't a multiple of {step}"
+  } else if findings.stocked is some(stocked) and stocked.spokes_without > 0 {
+    reason = if findings.missed == :more_spokes {
+      "the search stopped early, before it had found a pattern for this stock"
+    } else {
+      "no pattern can be built from this stock"
+    }
+
+    "{reason}. {without_stock(stocked)}"
   } else if findings.missed == :more_spokes {
     "the search stopped early, before it had found a pattern"
   } else {

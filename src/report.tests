@@ -1,3 +1,5 @@
+import ./effort { Missed }
+import ./millimetres { Millimetres }
 import ./search
 import ./turn { Turn }
 
@@ -12,4 +14,35 @@ test "a search that stopped early is never passed off as complete" {
     .contains("may have missed a pattern with more spokes")
   expect why_none(wheel, limits, search.find(wheel, limits, 1, allowed: 1))
     == "the search stopped early, before it had found a pattern"
+}
+
+fn stock_answer(
+  take best: List<Found>,
+  missed: Missed,
+  spokes_without: Int,
+  missed_without: Missed,
+) -> Text {
+  wheel = Wheel { hub_holes: 36, rim_holes: 32, offset: Turn(1, 36) }
+  limits = Limits { least: Turn(1, 9), most: Turn(2, 9) }
+  stocked = Stocked { tolerance: Millimetres { tenths: 10 }, spokes_without, missed_without }
+  findings = Findings { best, missed, stocked }
+  if findings.best.is_empty() {
+    why_none(wheel, limits, findings)
+  } else {
+    patterns(wheel, limits, findings)
+  }
+}
+
+test "nor does it say that a stock builds nothing, or that no pattern at all has more spokes" {
+  expect stock_answer([], :more_spokes, 32, :nothing)
+    == "the search stopped early, before it had found a pattern for this stock. Without --stock, this wheel takes 32 spokes."
+
+  wheel = Wheel { hub_holes: 36, rim_holes: 32, offset: Turn(1, 36) }
+  best = search.find(wheel, Limits { least: Turn(1, 9), most: Turn(2, 9) }, 1).best
+  of_stock = "No pattern that the stock can build has more spokes, but the search stopped early"
+  expect stock_answer(best, :more_even, 32, :nothing).contains("No pattern has more spokes, but")
+  expect stock_answer(best, :more_even, 32, :more_spokes).contains(of_stock)
+  expect stock_answer(best, :more_even, 36, :nothing).contains(
+    "{of_stock} and may have missed a more even one.\n\nWithout --stock, this wheel takes 36 spokes.\n\nPattern "
+  )
 }

@@ -1,5 +1,6 @@
 // The tables that a mechanic builds one pattern from. Holes are shown counting from 1.
 import unicode
+import ./millimetres { Millimetres }
 import ./pattern { Pattern }
 import ./sizes { Sizes }
 import ./wheel { Flange, Spoke }
@@ -80,15 +81,20 @@ fn group_name(all: [Group], group: Group) -> Text {
   }
 }
 
-pub fn group_table(pattern: Pattern, sizes: Sizes? = none) -> Text {
+pub fn group_table(
+  pattern: Pattern,
+  sizes: Sizes? = none,
+  stock_lengths: List<Millimetres>? = none,
+) -> Text {
   wheel = pattern.mounting.wheel
   all = groups(pattern)
   var titles: List<Text> = ["Group", "Flange", "Spokes", "Turn", "Degrees", "Crosses"]
   if sizes is not none { titles.push("Length mm") }
+  if stock_lengths is not none { titles.push("Stock mm") }
   titles.push("Rim holes")
 
   var rows: List<List<Text>> = [titles]
-  for group in all {
+  for at, group in all {
     angle = wheel.turn(group.ticks)
     var row: List<Text> = [
       group_name(all, group),
@@ -99,6 +105,7 @@ pub fn group_table(pattern: Pattern, sizes: Sizes? = none) -> Text {
       angle.decimal(wheel.flange_holes(), 3),
     ]
     if sizes is some(given) { row.push(given.spoke_length(group.flange, angle).to_fixed()) }
+    if stock_lengths is some(lengths) { row.push("{lengths[at]}") }
     row.push(hole_list(group.spokes.map(spoke => spoke.rim_hole)))
     rows.push(row)
   }
