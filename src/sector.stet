@@ -5,8 +5,8 @@
 import ./effort { Effort }
 import ./pattern { Limits }
 import ./score { Laced, Score, Slot }
-import ./supply { Supply }
-import ./wheel { Flange, Hole, Mounting, Spoke }
+import ./supply { Offer, Supply, group_step }
+import ./wheel { Flange, Hole, Mounting, Spoke, Wheel }
 
 // Leaning spokes are only added in opposite pairs, so each flange is balanced after every move.
 pub type Move = pair(Laced, Laced) | radial(Laced) | skip(Hole)
@@ -16,6 +16,7 @@ pub type Sector {
   pub readonly repeats: Int,
   pub readonly slots: List<Slot>,
   sides: List<Side>,  // by flange
+  stock_limit: Int?,  // a flange can't have more spokes in the sector than this
 }
 
 // What one flange can do in the sector, and has done.
@@ -34,12 +35,32 @@ pub fn Sector.new(
   repeats: Int,
   supply: Supply? = none,
 ) -> Sector {
+  sides = Flange.all.map(flange => Side(mounting, limits, repeats, flange, supply))
+  stock_limit = supply.map(given => most_per_flange(given, mounting.wheel, repeats, sides))
   Sector {
     mounting,
     repeats,
     slots: List.filled(mounting.wheel.rim_holes / repeats, Slot.open),
-    sides: Flange.all.map(flange => Side(mounting, limits, repeats, flange, supply)),
+    sides,
+    stock_limit,
   }
+}
+
+// Without this, the search would try every lacing in the hope of more spokes than the stock has.
+fn most_per_flange(supply: Supply, wheel: Wheel, repeats: Int, sides: [Side]) -> Int {
+  (left, right) = (sides[0].offers(:left, repeats), sides[1].offers(:right, repeats))
+  alone = min(supply.most_spokes(wheel, repeats, left), supply.most_spokes(wheel, repeats, right))
+  min(alone, supply.most_spokes(wheel, repeats, left + right) / 2) / repeats
+}
+
+fn Side.offers(self, flange: Flange, repeats: Int) -> List<Offer> {
+  by_size = @by_rim_hole.join([]).group_by(choice => choice.angle.abs())
+  by_size.map((ticks, choices) => {
+    // A rim hole that offers both leans can only take one of them.
+    holes = Set.of(choices.map(choice => choice.spoke.rim_hole)).size
+    spokes = holes * repeats
+    Offer { flange, ticks, spokes: spokes - spokes % group_step(ticks, repeats) }
+  })
 }
 
 fn Side.new(
@@ -65,8 +86,7 @@ fn Side.new(
   // An angle is no use unless one length has a spoke, or a pair, for every repeat.
   if supply is some(given) {
     by_angle.retain((angle, _) => {
-      given.largest_group(mounting.wheel, flange, angle)
-        >= if angle == 0 { repeats } else { 2 * repeats }
+      given.largest_group(mounting.wheel, flange, angle) >= group_step(angle, repeats)
     })
   }
 
@@ -170,6 +190,7 @@ pub fn Sector.score(self) -> Score {
 // A score that no further moves can beat, or none if they can't lead to a pattern.
 pub fn Sector.best_hope(self, edit effort: Effort) -> Score? {
   var per_flange = @room_per_flange(edit effort)
+  if @stock_limit is some(limit) { per_flange = min(per_flange, limit) }
   if not @can_both_reach(per_flange, edit effort) { per_flange -= 1 }
   if per_flange <= 0 or not @can_both_reach(per_flange, edit effort) { return none }
 

@@ -1,10 +1,12 @@
+import ./sizes { sized }
+import ./stock { stocked }
 import ./turn { Turn }
 import ./wheel { Wheel }
 
 // A 36-hole hub in a 36-hole rim, with only three-cross spokes allowed.
-fn three_cross(repeats: Int) -> Sector {
+fn three_cross(repeats: Int, supply: Supply? = none) -> Sector {
   wheel = Wheel { hub_holes: 36, rim_holes: 36, offset: Turn(1, 36) }
-  Sector(wheel.mountings()[0], Limits { least: Turn(1, 6), most: Turn(1, 6) }, repeats)
+  Sector(wheel.mountings()[0], Limits { least: Turn(1, 6), most: Turn(1, 6) }, repeats, supply)
 }
 
 test "a sector with one hole on each flange can't be balanced" {
@@ -47,4 +49,16 @@ test "a move can be undone, and never beats an earlier hope" (picks: List<u8>) {
       expect hopes.all(hope => hope is some(best) and not sector.score().beats(best))
     }
   }
+}
+
+test "no more spokes are hoped for than the stock has, in whole pairs for every repeat" {
+  (stock, spokes) = each(
+    ("254 32", 32),
+    ("254 31", 24),
+    ("254 19\n253.5 19", 32),
+    ("254 11\n253.5 11\n254.5 11", 16),
+  )
+  var effort = Effort(0)
+  supply = Supply { sizes: sized(530, "50", "30"), stock: stocked(stock) }
+  expect three_cross(2, supply).best_hope(edit effort)?.spokes == spokes
 }
