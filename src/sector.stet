@@ -21,13 +21,17 @@ pub type Sector {
 
 // What one flange can do in the sector, and has done.
 type Side {
-  by_rim_hole: List<List<Laced>>,
-  by_angle: Map<Int, List<Laced>>,
+  by_rim_hole: List<List<Choice>>,
+  partners: List<Spoke>,  // those with the same angle are together
   usable_holes: Int,
   radials: List<Laced>,
   is_taken: List<Bool>,
   spokes: Int = 0,
 }
+
+// A spoke that may be laced. Those that lean the other way at its angle are its side's partners
+// from `first` up to `end`. A search with a short stock spends most of its time looking at them.
+data Choice { laced: Laced, first: u32, end: u32 }
 
 pub fn Sector.new(
   mounting: Mounting,
@@ -54,10 +58,10 @@ fn most_per_flange(supply: Supply, wheel: Wheel, repeats: Int, sides: [Side]) ->
 }
 
 fn Side.offers(self, flange: Flange, repeats: Int) -> List<Offer> {
-  by_size = @by_rim_hole.join([]).group_by(choice => choice.angle.abs())
+  by_size = @by_rim_hole.join([]).group_by(choice => choice.laced.angle.abs())
   by_size.map((ticks, choices) => {
     // A rim hole that offers both leans can only take one of them.
-    holes = Set.of(choices.map(choice => choice.spoke.rim_hole)).size
+    holes = Set.of(choices.map(choice => choice.laced.spoke.rim_hole)).size
     spokes = holes * repeats
     Offer { flange, ticks, spokes: spokes - spokes % group_step(ticks, repeats) }
   })
@@ -91,12 +95,20 @@ fn Side.new(
   }
 
   // Spokes that can never be matched are left out, so that `best_hope` doesn't count on them.
-  var by_rim_hole = List.filled(rim_holes, List<Laced>()), usable = Set<Int>()
+  var by_rim_hole = List.filled(rim_holes, List<Choice>()), usable = Set<Int>()
+  var partners = List<Spoke>()
   for angle, choices in by_angle {
     opposites = by_angle.get(-angle) else continue
+    first = u32(partners.size)
+    partners.append(opposites.map(other => other.spoke))
     for choice in choices {
       if angle == 0 or opposites.any(other => are_apart(choice.spoke, other.spoke, hub_holes)) {
-        by_rim_hole[choice.spoke.rim_hole].push(choice)
+        by_rim_hole[choice.spoke.rim_hole].push(Choice {
+          laced: choice,
+          first,
+          end: u32(partners.size),
+        })
+
         usable.add(choice.spoke.hub_hole % hub_holes)
       }
     }
@@ -104,12 +116,10 @@ fn Side.new(
 
   radials = by_angle.get(0) else []
   is_taken = List.filled(hub_holes, false)
-  Side { by_rim_hole, by_angle, usable_holes: usable.size, radials, is_taken }
+  Side { by_rim_hole, partners, usable_holes: usable.size, radials, is_taken }
 }
 
-fn Side.opposites(self, choice: Laced) -> [Laced] {
-  @by_angle.get(-choice.angle) else panic("only matched spokes are listed")
-}
+fn Side.opposites(self, choice: Choice) -> [Spoke] { @partners[choice.first..choice.end] }
 
 fn are_apart(a: Spoke, b: Spoke, hub_holes: Int) -> Bool {
   a.rim_hole != b.rim_hole and a.hub_hole % hub_holes != b.hub_hole % hub_holes
@@ -120,14 +130,16 @@ pub fn Sector.moves(self, edit effort: Effort) -> List<Move> {
   hole = @slots.find_where(slot => slot is :open) else return []
   var moves = List<Move>()
   for side in @sides {
-    for first in side.by_rim_hole[hole] {
+    for choice in side.by_rim_hole[hole] {
+      first = choice.laced
       if not @fits(first, edit effort) { continue }
       if first.angle == 0 {
         moves.push(:radial(first))
         continue
       }
 
-      for second in side.opposites(first) {
+      for spoke in side.opposites(choice) {
+        second = Laced { spoke, angle: -first.angle }
         if are_apart(first.spoke, second.spoke, side.is_taken.size) and @fits(second, edit effort) {
           moves.push(:pair(first, second))
         }
@@ -229,7 +241,7 @@ fn Sector.room_per_flange(self, edit effort: Effort) -> Int {
 // Whether the flange has a spoke for this rim hole that still fits, and can still be matched.
 fn Sector.can_use(self, side: Side, hole: Int, edit effort: Effort) -> Bool {
   side.by_rim_hole[hole].any(choice => {
-    @has_free_holes(choice.spoke, edit effort)
-      and side.opposites(choice).any(other => @has_free_holes(other.spoke, edit effort))
+    @has_free_holes(choice.laced.spoke, edit effort)
+      and side.opposites(choice).any(other => @has_free_holes(other, edit effort))
   })
 }
