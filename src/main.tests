@@ -387,6 +387,16 @@ test "a stock can build a pattern that isn't listed without it" with scenarios {
   })
 }
 
+test "with unlike flanges, a pattern is listed the way round that can be built" with scenarios {
+  arguments = "{usual_angles} {measured} --tolerance 0"
+  with_tool(() => {
+    expect run_with_stock(arguments, "250.3 6\n254 6\n251.1 12").stdout
+      .contains("L1     left         6   5/36       50      2.5      250.3     250.3")
+    expect run_with_stock(arguments, "249.3 6\n253 6\n252.1 12").stdout
+      .contains("R1     right        6   5/36       50      2.5      249.3     249.3")
+  })
+}
+
 test "says how many spokes the wheel would take without the stock" with scenarios {
   with_tool(() => {
     printed = run_with_stock("{usual_angles} {measured}", "246 12\n264 12\n").stdout

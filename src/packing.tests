@@ -1,4 +1,5 @@
 import random
+import tasks
 import ./shelf { Shelf }
 import ./stock { stocked }
 
@@ -59,4 +60,15 @@ test "running out of effort is never taken for an answer" {
     lengths = chosen(shelf, groups, allowed) catch _ { continue }
     expect lengths == [2500, 2490]
   }
+}
+
+// There are too few spokes, but in millions of ways. A test measures CPU time in steps.
+test "a hard packing stops when its effort runs out" {
+  shelf = Shelf { lines: List.filled_by(40, index => (2500 + index, 25)), tolerance: 50 }
+  groups = List.filled_by(120, index => (2520, 2 + 2 * (index % 8)))
+  limits = tasks.Limits { cpu: :total(3s) }
+  expect tasks.isolated(limits, () => {
+    _ = chosen(shelf, groups, allowed: 3_000_000) catch _ { return true }
+    false
+  })
 }
