@@ -2,6 +2,8 @@
 
 Finds repeating spoke patterns for a salvaged hub and rim whose hole counts differ. It prints a
 comparison of the best few, and for each one its groups of equal-length spokes and a lacing table.
+Given the wheel's sizes it works out spoke lengths, and given your stock it lists only what you can
+build.
 
 The patterns are geometry only. None is strength-tested, and spoke clearance isn't checked.
 
@@ -19,6 +21,11 @@ The patterns are geometry only. None is strength-tested, and spoke clearance isn
 | `--min-angle`, `--max-angle` | The spoke angles to accept, ends included. The angle is at the axle, between a spoke's hub hole and its rim hole: 0 is radial, and three-cross on 36 holes is 60. |
 | `--staggered` | The rim's holes face left and right in turn. Without this, any hole may go to either flange. |
 | `--patterns` | The most patterns to print, from 1 to 100. The default is 3. |
+| `--erd` | The effective rim diameter, from 100 to 1000. |
+| `--flange-diameter` | Through the holes' centres, from 10 up to the ERD less 50. |
+| `--flange-distance` | From the rim's centre line, from 0 to 200. |
+| `--stock` | A file that lists the spokes on the shelf. It needs the three sizes. |
+| `--tolerance` | How far a stock length may be from a group's, from 0 to 5, ends included. The default is 1. It needs `--stock`. |
 
 Write an angle in degrees (`22.5deg`) or as a fraction of a turn (`1/16`, with no `deg`). Both are
 kept exactly. `--min-angle` and `--max-angle` read a bare number as degrees. The offset needs its
@@ -38,15 +45,48 @@ The first example's best pattern has these tables:
            4  right         18  forward   11/72  R1
          ...
 
-For a group's length in millimetres, give its Crosses and the hub's hole count to a spoke calculator
-that accepts a fractional cross number.
-
 A pattern gets a note if a flange is radial or nearly so (every spoke under 10 degrees), if a spoke
 is at a quarter turn or more, or if neighbouring spokes are more than 1/8 turn apart on the rim. It's
 still listed, for you to judge, and a pattern with no note isn't known to be sound.
 
 It exits with 0 if it printed patterns, 1 if it found none (and says why), 2 for a mistake in the
-command line, and 3 if the output couldn't be written.
+command line or a stock file that's unreadable or has a bad line, and 3 if the output couldn't be
+written.
+
+## Spoke lengths
+
+    out/lace --hub 36 --rim 24 --min-angle 40 --max-angle 80 \
+      --erd 530 --flange-diameter 50 --flange-distance 30,20
+
+A size is in millimetres, with one decimal at most, and may end in `mm`. The three sizes come together
+or not at all, and the flanges' two take one size for both, or `LEFT,RIGHT`. The group table then has a
+`Length mm` column. With rim radius R, flange radius r, distance w and spoke angle a, that's
+√(R² + r² + w² − 2Rr cos a) − 1.2, to the nearest 0.1.
+
+Without the sizes, give a group's Crosses and the hub's hole count to a spoke calculator that accepts
+a fractional cross number.
+
+## Building from stock
+
+Add `--stock shelf.txt`. The file has 100,000 bytes at most, and is never changed. Each line has a
+length (1 to 1000), blanks, and a count (0 to 100000). Blank lines and lines that start with `#` are
+skipped, and repeated lengths add up.
+
+    # top shelf
+    250 12
+    252mm 12
+
+A pattern is listed only if each group can take all its spokes from one length that's within the
+tolerance of its `Length mm`, with no length overdrawn. Groups may share a length, across flanges too,
+and each pattern has the whole stock to itself. L1 takes the nearest length that lets the rest be
+built, the shorter on a tie, and so on down the table. That's the `Stock mm` column, and the totals
+come before the pattern's notes:
+
+    Take from stock: 12 of 250 mm, 12 of 252 mm
+
+If the stock costs the wheel some spokes, or builds nothing, the answer says how many it takes without
+`--stock`. A short stock makes the search likelier to stop early, which it always says. On wheels with
+hundreds of holes, it may then list far fewer spokes than the stock could build.
 
 ## How sure you can be
 
@@ -58,6 +98,9 @@ pattern that breaks one of these gets past the check, which would stop the progr
 - Every spoke's angle is within the limits.
 - Both flanges have spokes, and the same number.
 - On a staggered rim, every spoke goes to the flange that its hole faces.
+- With a stock, each group's stock length is within the tolerance of its own, and the groups take no
+  more of a length than the stock has. Reading the stock file, working out a group's own length and
+  printing the two are only tested.
 
 **Proved,** for every run that isn't stopped by such a check:
 - A spoke's angle is exactly the one between its two holes, for evenly spaced holes and the given
@@ -70,7 +113,7 @@ pattern that breaks one of these gets past the check, which would stop the progr
   columns, and laying it out as text, are only tested.
 - The search's patterns are for the wheel and the limits that it was given. There are no more than
   were asked for, and they're in the order of their scores (spokes, Gap, Same flange, Same lean and
-  range of angles). Working out a pattern's score is only tested.
+  range of angles), with a stock or without. Working out a pattern's score is only tested.
 - No answer is made from a list of more than 100 patterns.
 - An offset other than zero is only accepted if it ends in `deg` or has a fraction's `/`, and the
   wheel gets the offset that was accepted. Reading its digits is only tested.
@@ -83,11 +126,18 @@ pattern that breaks one of these gets past the check, which would stop the progr
   same lists, on small wheels and on ten pairs of parts with up to 36 holes. On the small ones, a
   second and plainer model agrees on the number of spokes. On larger wheels, nothing independent
   shows that a better pattern wasn't missed.
+- That the same holds among the patterns that a stock can build, and that each group gets the nearest
+  length that the rest allow. The model tries every way to share out the stock, and agrees on small
+  wheels and on six pairs of parts with up to 36 holes.
+- That a stock which can build everything changes no lacing.
 - That a search which stops early says what it may have missed. This is compared with the same model.
   It can happen on ordinary parts, with wide limits or a long list.
-- That the search's time is bounded, on wheels of up to 480 holes.
+- That the search's time is bounded, on wheels of up to 480 holes, and that sharing out a stock stops
+  when its effort runs out. That a stock at most doubles the longest time was only measured by hand.
 - Reading the command line, and the printed text. For wheels of up to 1,000 holes, a separate script
   rechecks the heading, the comparison, the order, the notes and each pattern's tables from the hole
   numbers, and that equal tensions would neither pull the hub aside nor wind it up.
+- Spoke lengths and the stock file. Another script rechecks the lengths, the stock that's taken and the
+  sentence about `--stock`, on wheels of up to 1,000 holes.
 - That the help and the patterns exit with 3 when the disk is full.
 - That every answer has its caution, and that none calls a pattern strength-tested.
