@@ -98,19 +98,19 @@ fn Options.sizes(self) -> Sizes? {
 }
 
 // Reads the stock file, if one was given.
-fn Options.supply(self) -> Supply? {
+fn Options.supply(self, arguments: [system.Setting]) -> Supply? {
   name = try @stock
   sizes = @sizes() else panic("--stock is refused without the sizes")
 
   // A comment may be in any encoding, and a stray byte elsewhere makes a bad line.
-  text = io.read(stock_path(name), max_bytes: stock.max_file_bytes).utf8_lossy()
+  text = io.read(stock_path(name, arguments), max_bytes: stock.max_file_bytes).utf8_lossy()
   Supply { sizes, stock: Stock(text, @tolerance else Millimetres { tenths: 10 }) }
 }
 
 // Only an argument itself can be a path, and `cli.parse` returns a copy. `cli.read` would keep it,
 // but can print, which only `print` may do.
-fn stock_path(name: Str) -> Path {
-  for argument in Env.args() {
+fn stock_path(name: Str, arguments: [system.Setting]) -> Path {
+  for argument in arguments {
     if argument[..] == name { return "{argument}" }
     if argument.after_prefix("--stock=") is some(value) and value[..] == name { return "{value}" }
   }
@@ -183,7 +183,7 @@ fn explain(stop: cli.Error, words: [Str]) -> u8 {
 fn refuse(mistake: LogLine) -> u8 { io.report(2, "lace: {mistake} (see --help)") }
 
 fn main() -> u8 {
-  arguments = Env.args().map(argument => "{argument}")
+  arguments = Env.args()
   words = arguments.map(argument => argument[..])
   options = cli.parse<Options>("lace", words) catch e { return explain(e, words) }
   missing = options.missing()
@@ -191,7 +191,7 @@ fn main() -> u8 {
     return refuse("the options given also need {system.unquoted_line(missing.join(", "))}")
   }
 
-  supply = options.supply() catch e {
+  supply = options.supply(arguments) catch e {
     return match e {
       io.Error { reason: :too_large, .. } => refuse("--stock: the file is over 100,000 bytes")
       io.Error(unreadable) => refuse("--stock: {unreadable}")
