@@ -17,6 +17,7 @@ None.
     is overdrawn.
 11. No better buildable pattern is left out, unless the answer says that the search stopped early.
 12. The stock file is never changed.
+13. No listed pattern puts a spoke in a hole that I said is broken.
 
 ## Other rules that a user would notice
 - The offset is an angle, and a spoke's angle is measured at the axle.
@@ -33,6 +34,15 @@ None.
 - A radial spoke needs no partner. It's allowed only if `--min-angle` is 0.
 - With `--stock`, only patterns that can be built count, so the rules below on most spokes, order and
   duplicates apply among those. With unlike flanges, a pattern may be buildable only one way round.
+- With `--broken`, only patterns that leave those holes empty count, in the same way. The hub may sit
+  at any position in the rim, so which hole I call number 1 doesn't change how good the patterns are.
+- If the search without `--broken` doesn't stop early, and its whole list leaves those holes empty, the
+  same lacings are listed. That holds with a stock too.
+- A broken hole counts as an empty one for Gap and for the note on spacing. The shared symmetry
+  ignores it.
+- A hole number in `--broken` is digits alone, with no sign or blanks. Leading zeros are allowed.
+- The message that there's no pattern speaks of the broken holes only if they may be the cause.
+  Otherwise it's the one without `--broken`.
 - Only the patterns with the most spokes are listed, however few that is.
 - They're ordered by the shortest run of empty rim holes, then the fewest neighbours that go to the
   same flange, the fewest that lean the same way, the narrowest range of angles, and the most repeats.
@@ -43,7 +53,8 @@ None.
   halfway between two tenths may be rounded either way.
 - L1 takes the nearest stock length that lets the rest be built, the shorter on a tie. Then the next
   group does, down the table.
-- If the stock can build every pattern that's listed without it, the same lacings are listed.
+- If the stock can build every pattern that's listed without it, the same lacings are listed. Where
+  this and the like rule for `--broken` pick different lacings that tie, the one for `--broken` wins.
 - If the same command without stock would list more spokes, the answer says how many. So does the
   message that the stock builds nothing. If there's no pattern even without stock, the message is the
   one without stock.
@@ -59,4 +70,4 @@ None.
   a more even pattern. It does a fixed amount of work for each question at most: a few seconds' worth
   for real parts, and about half a minute's for the largest.
   With `--stock` it does at most about twice that, and if it stops early, it never says that nothing can
-  be built.
+  be built. `--broken` can double either again, since the search without it comes first.
