@@ -35,6 +35,8 @@ pub type Pattern {
       spoke.rim_hole % 2 == if spoke.flange == :left { 0 } else { 1 }
     }
   }
+  // No spoke is in a broken hole.
+  claim every spoke in @spokes { not @mounting.wheel.broken.has(spoke.rim_hole) }
   // No hole takes two spokes.
   claim every spoke in @spokes {
     @spokes.count(other => other.rim_hole == spoke.rim_hole) == 1
@@ -67,6 +69,7 @@ spec fn count_at(mounting: Mounting, spokes: [Spoke], flange: Flange, angle: Int
 pub type Fault =
   | no_such_hole
   | wrong_side
+  | broken_hole
   | shared_hole
   | not_repeating
   | unbalanced
@@ -89,6 +92,7 @@ pub fn Pattern.new(
 
   if not spokes.all(spoke => mounting.wheel.has_holes_for(spoke)) { fail Fault.no_such_hole }
   if not spokes.all(spoke => mounting.wheel.is_drilled_for(spoke)) { fail Fault.wrong_side }
+  if not mounting.wheel.spares_broken(spokes) { fail Fault.broken_hole }
   if not spokes.all(spoke => has_own_holes(spoke, spokes)) { fail Fault.shared_hole }
   if not is_repeating(mounting.wheel, repeats, spokes) { fail Fault.not_repeating }
   if not spokes.all(spoke => is_matched(mounting, spoke, spokes)) { fail Fault.unbalanced }

@@ -62,3 +62,15 @@ test "a staggered rim's holes only take spokes from their own side" {
   expect Pattern(wheel.mountings()[0], limits, 2, one_cross()) succeeds
   expect Pattern(wheel.mountings()[0], limits, 2, [each(left(0, 1), right(0, 2))]) fails :wrong_side
 }
+
+test "a broken hole takes no spoke, in any sector" {
+  broken = each(0..8)
+  wheel = Wheel { hub_holes: 8, rim_holes: 8, offset: Turn(1, 8), broken: [1, broken] }
+  limits = Limits { least: Turn(0, 1), most: Turn(1, 4) }
+  radial = [left(0, 0), right(1, 3), left(2, 4), right(3, 7)]
+  if broken is 0 | 3 | 4 | 7 {
+    expect Pattern(wheel.mountings()[0], limits, 2, radial) fails :broken_hole
+  } else {
+    expect Pattern(wheel.mountings()[0], limits, 2, radial) succeeds
+  }
+}

@@ -73,9 +73,15 @@ fn question(wheel: Wheel, limits: Limits) -> Text {
     "centre-drilled (if they face left and right, use --staggered)"
   }
 
+  broken: Text = if wheel.broken.is_empty() {
+    ""
+  } else {
+    "\nBroken holes:     {tables.hole_list(wheel.broken.sorted())}"
+  }
+
   """
     Hub:              {wheel.hub_holes} holes, {wheel.flange_holes()} on each flange
-    Rim:              {wheel.rim_holes} holes, {drilling}
+    Rim:              {wheel.rim_holes} holes, {drilling}{broken}
     Flange offset:    {wheel.offset.describe()}
     Spoke angles:     {limits.least.describe()} to {limits.most.describe()}
     Shared symmetry:  {wheel.symmetry()}-fold

@@ -46,3 +46,9 @@ test "nor does it say that a stock builds nothing, or that no pattern at all has
     "{of_stock} and may have missed a more even one.\n\nWithout --stock, this wheel takes 36 spokes.\n\nPattern "
   )
 }
+
+test "the heading lists the broken holes in rising order, just after the rim" {
+  wheel = Wheel { hub_holes: 24, rim_holes: 36, offset: Turn(1, 24), broken: [9, 0, 35] }
+  expect question(wheel, Limits { least: Turn(1, 9), most: Turn(2, 9) })
+    .contains("--staggered)\nBroken holes:     1 10 36\nFlange offset: ")
+}

@@ -136,23 +136,23 @@ fn lacing_rows(pattern: Pattern, all: [Group]) -> List<List<Text>> {
   // Each spoke is shown in its rim hole's row.
   claim every spoke in pattern.spokes { shows_spoke(result[spoke.rim_hole], pattern, spoke) }
 
-  // The other rows say that their hole is empty.
+  // The other rows say that their hole is broken if it is, and otherwise that it's empty.
   claim every hole, row in result {
-    shows_empty(row, hole) or any spoke in pattern.spokes { spoke.rim_hole == hole }
+    shows_no_spoke(row, pattern, hole) or any spoke in pattern.spokes { spoke.rim_hole == hole }
   }
 
   wheel = pattern.mounting.wheel
   var rows = List<List<Text>>()
   for hole in 0..wheel.rim_holes {
-    invariant rows.size == hole and every at, row in rows { shows_empty(row, at) }
+    invariant rows.size == hole and every at, row in rows { shows_no_spoke(row, pattern, at) }
 
-    rows.push(["{hole + 1}", "empty"])
+    rows.push(["{hole + 1}", if wheel.broken.has(hole) { "broken" } else { "empty" }])
   }
 
   for groups_done, group in all {
     invariant rows.size == wheel.rim_holes
     invariant every hole, row in rows {
-      shows_empty(row, hole) or any spoke in pattern.spokes { spoke.rim_hole == hole }
+      shows_no_spoke(row, pattern, hole) or any spoke in pattern.spokes { spoke.rim_hole == hole }
     }
 
     invariant every done in all[..groups_done] {
@@ -162,7 +162,7 @@ fn lacing_rows(pattern: Pattern, all: [Group]) -> List<List<Text>> {
     for spokes_done, spoke in group.spokes {
       invariant rows.size == wheel.rim_holes
       invariant every hole, row in rows {
-        shows_empty(row, hole) or any other in pattern.spokes { other.rim_hole == hole }
+        shows_no_spoke(row, pattern, hole) or any other in pattern.spokes { other.rim_hole == hole }
       }
 
       invariant every done in all[..groups_done] {
@@ -195,8 +195,11 @@ fn spoke_row(pattern: Pattern, spoke: Spoke, take group: Text) -> List<Text> {
   ]
 }
 
-spec fn shows_empty(row: [Text], hole: Int) -> Bool {
-  row.size == 2 and row[0] == signed_decimal(hole + 1) and row[1] == "empty"
+spec fn shows_no_spoke(row: [Text], pattern: Pattern, hole: Int) -> Bool {
+  is_broken = pattern.mounting.wheel.broken.any(broken => broken == hole)
+  row.size == 2
+    and row[0] == signed_decimal(hole + 1)
+    and row[1] == (if is_broken { "broken" } else { "empty" })
 }
 
 // This covers the cells that say where the spoke goes, and not its Turn or its Group.
@@ -224,4 +227,4 @@ pub fn empty_hub_holes(pattern: Pattern, flange: Flange) -> Text {
   if empty.is_empty() { "none" } else { hole_list(empty) }
 }
 
-fn hole_list(holes: [Int]) -> Text { holes.map(hole => "{hole + 1}").join(" ") }
+pub fn hole_list(holes: [Int]) -> Text { holes.map(hole => "{hole + 1}").join(" ") }

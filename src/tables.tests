@@ -1,10 +1,10 @@
 import ./pattern { Limits }
 import ./turn { Turn }
-import ./wheel { Wheel }
+import ./wheel { Hole, Wheel }
 
 // Laced by hand. Each half of a flange has a radial spoke, a one-cross pair and an empty hole.
-fn sample() -> Pattern {
-  wheel = Wheel { hub_holes: 16, rim_holes: 16, offset: Turn(1, 16) }
+fn sample(take broken: List<Hole> = []) -> Pattern {
+  wheel = Wheel { hub_holes: 16, rim_holes: 16, offset: Turn(1, 16), broken }
   sector = [
     Spoke { flange: :left, hub_hole: 0, rim_hole: 0 },
     Spoke { flange: :right, hub_hole: 1, rim_hole: 1 },
@@ -49,6 +49,11 @@ test "the lacing table has every rim hole" {
           16  right          8  radial       0  R1
 
     """
+}
+
+test "a broken hole's row says so, and its repeats' rows don't" {
+  expect lacing_table(sample(broken: [5, 14]))
+    == lacing_table(sample()).replace(" 6  empty", " 6  broken").replace("15  empty", "15  broken")
 }
 
 test "empty hub holes are listed for each flange" {

@@ -17,12 +17,14 @@ pub type Flange = left | right
 pub data Spoke { flange: Flange, hub_hole: Hole, rim_hole: Hole }
 
 // `offset` is how far the right flange's first hole is ahead of the left's. A staggered rim's holes
-// are drilled toward each flange in turn, starting with the left.
+// are drilled toward each flange in turn, starting with the left. `broken` are the rim holes that
+// can't take a spoke.
 pub data Wheel {
   hub_holes: HubHoles,
   rim_holes: RimHoles,
   offset: Turn,
   is_staggered: Bool = false,
+  broken: List<Hole> = [],
 } where not is_staggered or rim_holes % 2 == 0
 
 pub fn Wheel.flange_holes(self) -> Int {
@@ -76,6 +78,10 @@ pub fn Wheel.has_holes_for(self, spoke: Spoke) -> Bool {
 
 pub fn Wheel.is_drilled_for(self, spoke: Spoke) -> Bool {
   not @is_staggered or (spoke.rim_hole % 2 == 0) == (spoke.flange == :left)
+}
+
+pub fn Wheel.spares_broken(self, spokes: [Spoke]) -> Bool {
+  spokes.all(spoke => not @broken.has(spoke.rim_hole))
 }
 
 // Where the spoke lands if the wheel is turned forward by one of `repeats` equal sectors.
