@@ -12,6 +12,7 @@ pub data Question {
   least: Int,
   most: Int,
   stock: (Parts, Shelf)? = none,
+  broken: List<Int> = [],
 }
 
 // The units in a turn. They're twice as fine as the program's ticks, so that the model also tries
@@ -95,8 +96,10 @@ pub fn Question.best_ranks(self) -> Map<SpokeSet, Rank> {
 
     var buildable = Map<List<(Int, Int)>, Bool>()  // by a sector's flanges and angles
 
-    // Turning the hub by two rim holes only renumbers them, even on a staggered rim.
-    for twist in 0..2 * @whole() / @rim_holes {
+    // Turning the hub by two rim holes only renumbers them, even on a staggered rim. If some
+    // are broken, their numbers matter, and only the hub's holes can be renumbered.
+    twists = if @broken.is_empty() { 2 * @whole() / @rim_holes } else { @whole() / @flange_holes }
+    for twist in 0..twists {
       rights = @lacings(repeats, twist, 1).group_by(lacing => lacing.rim_taken)
       for left_taken, lefts in @lacings(repeats, twist, 0).group_by(lacing => lacing.rim_taken) {
         spokes = 2 * repeats * lefts[0].wires.size
@@ -157,6 +160,7 @@ fn Question.lacings(self, repeats: Int, twist: Int, side: Int) -> List<Lacing> {
   var allowed = List<Wire>()
   for rim_hole in 0..@rim_holes / repeats {
     if @is_staggered and rim_hole % 2 != side { continue }
+    if @broken.any(hole => hole % (@rim_holes / repeats) == rim_hole) { continue }
 
     for hub_hole in 0..@flange_holes {
       wire = @wire(twist, side, hub_hole, rim_hole)

@@ -66,15 +66,16 @@ pub fn find(
 
     for mounting in wheel.mountings() {
       for Found { pattern, score, .. } in known {
-        if pattern.mounting == mounting and pattern.repeats == repeats {
-          shortlist.offer(Entry(mounting, repeats, first_sector(pattern), score))
+        if pattern.mounting.is_shift_of(mounting) and pattern.repeats == repeats {
+          shortlist.offer(Entry(pattern.mounting, repeats, first_sector(pattern), score))
         }
       }
 
       // Each search gets an equal share of what's left, so large sectors get what small ones spare.
       var sector = Sector(mounting, limits, repeats, supply)
       var effort = Effort(steps_left / searches_left)
-      if sector.best_hope(edit effort) is some(hope) {
+      for (shift, hope) in promising_shifts(edit sector, edit effort) {
+        sector.start(shift)
         explore(edit sector, hope, supply, edit shortlist, edit effort)
         if effort.missed() != :nothing { has_stopped_early = true }
         if effort.missed() == :more_spokes { untried_spokes = max(untried_spokes, hope.spokes) }
@@ -105,6 +106,21 @@ pub fn find(
   }
 
   Findings { best, missed }
+}
+
+// Lists the shifts that may have a pattern, best first. They share one search's effort, since a
+// part of it for each wouldn't lace a large wheel even once.
+fn promising_shifts(edit sector: Sector, edit effort: Effort) -> List<(Int, Score)> {
+  claim sector.mounting == old sector.mounting
+
+  var promising = List<(Int, Score)>()
+  for shift in sector.mounting.wheel.shifts(sector.mounting.wheel.symmetry()) {
+    sector.start(shift)
+    if sector.best_hope(edit effort) is some(hope) { promising.push((shift, hope)) }
+  }
+
+  promising.sort_with((a, b) => a.1.beats(b.1))
+  promising
 }
 
 // Offers every way to finish the sector that could earn a place, and leaves the sector as it was.
@@ -160,7 +176,12 @@ fn is_in_stock(sector: Sector, supply: Supply?, edit effort: Effort) -> Bool {
 }
 
 fn entry_for(sector: Sector) -> Entry {
-  Entry(sector.mounting, sector.repeats, sector.spokes(), sector.score())
+  spokes = sector.spokes().map(laced => Laced {
+    ..laced,
+    spoke: sector.mounting.shifted_spoke(laced.spoke, sector.shift),
+  })
+
+  Entry(sector.mounting.shifted(sector.shift), sector.repeats, spokes, sector.score())
 }
 
 // The sector that a pattern was made from.
@@ -169,7 +190,7 @@ pub fn first_sector(pattern: Pattern) -> List<Laced> {
   spokes.map(spoke => Laced { spoke, angle: pattern.mounting.angle(spoke) })
 }
 
-// Repeats the sector's spokes, which keeps them in the rim's order.
+// Repeats the sector's spokes, and lists them in the rim's order.
 fn around_the_wheel(entry: Entry) -> List<Spoke> {
   var spokes = List<Spoke>(), sector = entry.sector.map(laced => laced.spoke)
   for _ in 0..entry.repeats {
@@ -177,5 +198,5 @@ fn around_the_wheel(entry: Entry) -> List<Spoke> {
     sector = sector.map(spoke => entry.mounting.wheel.next_sector(spoke, entry.repeats))
   }
 
-  spokes
+  spokes.sorted_by(spoke => spoke.rim_hole)
 }

@@ -6,6 +6,7 @@ import ./shelf { Parts, Shelf }
 import ./sizes { sized }
 import ./stock { stocked }
 import ./turn { Turn }
+import ./wheel { Hole }
 
 fn usual(hub_holes: Int, rim_holes: Int) -> Wheel {
   Wheel { hub_holes, rim_holes, offset: Turn(1, hub_holes) }
@@ -176,6 +177,7 @@ fn wheel_of(asked: Question) -> Wheel {
     rim_holes: asked.rim_holes,
     offset: Turn(asked.offset, asked.whole()),
     is_staggered: asked.is_staggered,
+    broken: asked.broken.map(hole => Hole(hole)),
   }
 }
 
@@ -200,6 +202,7 @@ fn ranked(asked: Question, findings: Findings) -> List<(SpokeSet, Rank)> {
     wires = pattern.spokes
       .map(spoke => asked.wire(twist, Int(spoke.flange), spoke.hub_hole, spoke.rim_hole))
       .sorted_by(wire => wire.rim_hole)
+    expect not wires.any(wire => asked.broken.has(wire.rim_hole))
     expect asked.stock_lengths(wires) == (stock_lengths else []).map(length => length.tenths)
     rank = asked.rank(wires, pattern.repeats)
     expect score == Score {
@@ -388,4 +391,39 @@ test "with a stock, the search still owns up to all that it missed" {
   (least, most) = each((0, 60), (40, 80))
   asked = question(each(12, 16, 20), each(12, 16), 2, least, most)
   expect expect_honest_stops(with_stock(asked, each(0..3))).has(:nothing)
+}
+
+// Draws from one to four broken holes.
+fn with_broken(asked: Question, seed: Int) -> Question {
+  var rng = random.new(u64(seed + 100 * asked.flange_holes + 10_000 * asked.rim_holes + asked.most))
+  broken = List.filled_by(1 + seed % 4, _ => rng.below(asked.rim_holes))
+  Question { ..asked, broken: Set.of(broken).keys() }
+}
+
+test "with broken holes, lists the best patterns that leave them empty" {
+  set_time_limit(120s)
+  (least, most) = each((0, 60), (20, 70), (0, 179))
+  asked = question(each(4, 8, 12, 16), each(8, 9, 12, 16), each(0..3), least, most)
+  expect_best_in_order(with_broken(asked, each(0..3)))
+}
+
+test "and does so for a workshop's broken rims" {
+  set_time_limit(120s)
+  (hub, rim) = each((36, 24), (24, 36), (24, 32), (28, 24), (28, 36), (20, 24))
+  expect_best_in_order(with_broken(question(hub, rim, 2, 40, 80), each(0..4)), longest: 30)
+}
+
+test "with broken holes, the search still owns up to all that it missed" {
+  set_time_limit(120s)
+  (least, most) = each((0, 60), (40, 80))
+  asked = question(each(12, 16, 20), each(12, 16, 18), 2, least, most)
+  expect expect_honest_stops(with_broken(asked, each(0..3))).has(:nothing)
+}
+
+test "the patterns are as good whichever rim hole is called the first" {
+  asked = with_broken(question(each(24, 32), 36, 2, 40, 80), each(0..3))
+  by = each(2, 10) + if asked.is_staggered { 0 } else { 1 }
+  renumbered = Question { ..asked, broken: asked.broken.map(hole => (hole + by) % 36) }
+  expect ranked(renumbered, ask(renumbered, 3, none)).map(((_, rank)) => rank)
+    == ranked(asked, ask(asked, 3, none)).map(((_, rank)) => rank)
 }

@@ -2,6 +2,9 @@
 //
 // A sector is the first holes of the rim. Its spokes may come from any hub hole, but hub holes that
 // are a whole number of sectors apart count as one, since the repeats take them all.
+//
+// On a rim with broken holes, one sector serves for each shift of its mounting. It keeps its own
+// numbering, and the broken holes move back to meet it.
 import ./effort { Effort }
 import ./pattern { Limits }
 import ./score { Laced, Score, Slot }
@@ -15,6 +18,7 @@ pub type Sector {
   pub readonly mounting: Mounting,
   pub readonly repeats: Int,
   pub readonly slots: List<Slot>,
+  pub readonly shift: Int = 0,
   sides: List<Side>,  // by flange
   stock_limit: Int?,  // a flange can't have more spokes in the sector than this
 }
@@ -123,6 +127,13 @@ fn Side.opposites(self, choice: Choice) -> [Spoke] { @partners[choice.first..cho
 
 fn are_apart(a: Spoke, b: Spoke, hub_holes: Int) -> Bool {
   a.rim_hole != b.rim_hole and a.hub_hole % hub_holes != b.hub_hole % hub_holes
+}
+
+// Starts a sector that has no spokes at a shift. A hole is left empty if it's broken in any repeat.
+pub fn Sector.start(edit self, shift: Int) {
+  @shift = shift
+  for edit slot in @slots { slot = :open }
+  for hole in @mounting.wheel.broken { @slots[(hole - shift).floor_mod(@slots.size)] = :empty }
 }
 
 // Lists the ways to decide the first open rim hole.

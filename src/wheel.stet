@@ -112,8 +112,7 @@ pub type Mounting { pub readonly wheel: Wheel, pub readonly left: u32, pub reado
     == @wheel.offset.numerator * @wheel.ticks_per_turn()
 
 // Lists the hub's positions at which both flanges offer angles in opposite pairs. Any other such
-// position is one of these with the holes renumbered. There are none if the offset is between
-// steps.
+// position is one of these, shifted. There are none if the offset is between steps.
 pub fn Wheel.mountings(self) -> List<Mounting> {
   claim every mounting in result { mounting.wheel == self }
 
@@ -126,6 +125,37 @@ pub fn Wheel.mountings(self) -> List<Mounting> {
     Mounting { wheel: self, left: 0, right: u32(offset) },
     Mounting { wheel: self, left: u32(step), right: u32(step + offset) },
   ]
+}
+
+// To shift a lacing is to move all its spokes forward by some rim holes, and the hub with them.
+// That keeps its angles and its score, so it only matters if holes are broken. This lists the
+// shifts that are less than one of `sectors`, and that keep a staggered rim's sides.
+pub fn Wheel.shifts(self, sectors: Int) -> List<Int> {
+  if @broken.is_empty() { return [0] }
+  List.filled_by(@rim_holes / sectors / @rim_stride(), index => index * @rim_stride())
+}
+
+// The hub's holes are renumbered, so that the first is still the next from the rim's first.
+pub fn Mounting.shifted(self, shift: Int) -> Mounting {
+  claim result.wheel == @wheel
+
+  left = (@left + shift * @wheel.hub_holes) % (2 * @wheel.rim_holes)
+  Mounting { wheel: @wheel, left: u32(left), right: u32(left + @right - @left) }
+}
+
+// The spoke's holes, as the shifted mounting numbers them.
+pub fn Mounting.shifted_spoke(self, spoke: Spoke, shift: Int) -> Spoke {
+  hub_shift = (@left + shift * @wheel.hub_holes) / (2 * @wheel.rim_holes)
+  Spoke {
+    flange: spoke.flange,
+    hub_hole: (spoke.hub_hole + hub_shift) % @wheel.flange_holes(),
+    rim_hole: (spoke.rim_hole + shift) % @wheel.rim_holes,
+  }
+}
+
+// Shifts move a hub by an even number of steps, and can move it by any even number.
+pub fn Mounting.is_shift_of(self, other: Mounting) -> Bool {
+  @wheel == other.wheel and (Int(@left) - other.left) % (2 * @wheel.step_ticks()) == 0
 }
 
 // Where a spoke's ends are, in ticks from the rim's first hole. These go by evenly spaced holes and

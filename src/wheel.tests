@@ -35,3 +35,26 @@ test "a staggered rim shares only each side's symmetry" {
   expect usual(32, 24).repeat_counts() == [8, 4, 2] and wheel.repeat_counts() == [4, 2]
   expect wheel.offset_step() == Turn(1, 96)
 }
+
+test "shifts reach every position of the hub once, and keep each spoke's angle" {
+  plain = Wheel { ..usual(each(12, 24, 32, 36), each(12, 24, 36)), is_staggered: each(false, true) }
+  wheel = Wheel { ..plain, broken: [0] }
+  expect plain.shifts(2) == [0]
+
+  var lefts = List<Int>()
+  for mounting in wheel.mountings() {
+    for shift in wheel.shifts(wheel.symmetry()) {
+      shifted = mounting.shifted(shift)
+      lefts.push(shifted.left)
+      expect wheel.mountings().filter(other => shifted.is_shift_of(other)) == [mounting]
+      for flange in Flange.all {
+        spoke = Spoke { flange, hub_hole: 5, rim_hole: 11 }
+        expect shifted.angle(mounting.shifted_spoke(spoke, shift)) == mounting.angle(spoke)
+      }
+    }
+  }
+
+  spacing = wheel.ticks_per_turn() / wheel.flange_holes()
+  expect lefts.sorted()
+    == List.filled_by(spacing / wheel.step_ticks(), steps => steps * wheel.step_ticks())
+}
