@@ -4,6 +4,7 @@ import ./buildable
 import ./ranking { Question, Rank, SpokeSet }
 import ./shelf { Parts, Shelf }
 import ./sizes { sized }
+import ./sparing
 import ./stock { stocked }
 import ./turn { Turn }
 import ./wheel { Hole }
@@ -191,7 +192,7 @@ fn supply_of(asked: Question) -> Supply? {
 
 fn ask(asked: Question, wanted: Int, allowed: Int?) -> Findings {
   (wheel, limits) = (wheel_of(asked), degrees(asked.least, asked.most))
-  supply = supply_of(asked) else return find(wheel, limits, wanted, allowed)
+  supply = supply_of(asked) else return sparing.find(wheel, limits, wanted, allowed)
   buildable.find(wheel, limits, wanted, supply, allowed)
 }
 

@@ -33,6 +33,8 @@ pub fn Wheel.flange_holes(self) -> Int {
   @hub_holes / 2
 }
 
+pub fn Wheel.intact(self) -> Wheel { Wheel { ..self, broken: [] } }
+
 pub fn Wheel.ticks_per_turn(self) -> Int { @hub_holes * @rim_holes }
 
 // A fraction of a turn, in ticks.

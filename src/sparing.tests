@@ -1,0 +1,42 @@
+import ./turn { Turn }
+import ./wheel { Hole, Spoke }
+
+fn usual(hub_holes: Int, rim_holes: Int) -> Wheel {
+  Wheel { hub_holes, rim_holes, offset: Turn(1, hub_holes) }
+}
+
+fn crossed() -> Limits { Limits { least: Turn(1, 9), most: Turn(2, 9) } }
+
+pub fn lacings(findings: Findings) -> List<(u32, Int, List<Spoke>)> {
+  findings.best.map(
+    (Found { pattern, .. }) => (pattern.mounting.left, pattern.repeats, pattern.spokes)
+  )
+}
+
+// The rim holes that no listed pattern uses.
+pub fn spare_holes(findings: Findings, rim_holes: Int) -> List<Hole> {
+  List.filled_by(rim_holes, hole => Hole(hole)).filter(hole => {
+    not findings.best.any(found => found.pattern.spokes.any(spoke => spoke.rim_hole == hole))
+  })
+}
+
+test "a list that leaves the broken holes empty already stays as it is" {
+  wheel = Wheel { ..usual(each(12, 16, 24), each(36, 48)), is_staggered: each(false, true) }
+  wanted = each(1, 2)
+  intact = search.find(wheel, crossed(), wanted)
+  spare = spare_holes(intact, wheel.rim_holes)
+  expect not intact.best.is_empty() and not spare.is_empty()
+  for broken in [spare, copy spare.last_items(1)] {
+    findings = find(Wheel { ..wheel, broken }, crossed(), wanted)
+    expect lacings(findings) == lacings(intact) and findings.missed == intact.missed
+  }
+}
+
+test "one broken hole costs nothing if holes are left empty anyway, even in a hurry" {
+  wheel = usual(each(24, 28, 32), 36)
+  allowed = each(20_000, 10_000_000)
+  intact = search.find(wheel, crossed(), 3, allowed)
+  findings = find(Wheel { ..wheel, broken: [Hole(each(0, 1, 17, 35))] }, crossed(), 3, allowed)
+  expect findings.best.map(found => found.score) == intact.best.map(found => found.score)
+  expect not findings.best.is_empty() and findings.missed == intact.missed
+}
