@@ -1,10 +1,11 @@
 // Answers a question that has a stock. It takes two searches at most: one without the stock, which
-// the answer is compared with, and one with it.
+// the answer is compared with, and one with it. Broken holes may take two more.
 import ./effort { Effort, Missed }
 import ./kit { builds }
 import ./pattern { Limits }
 import ./search { Findings, Found, Stocked }
 import ./shortlist { may_follow }
+import ./sparing { answers }
 import ./supply { Supply }
 import ./wheel { Wheel }
 
@@ -33,16 +34,66 @@ pub fn find(
   }
 
   steps = allowed else search.usual_effort(wheel)
-  unstocked = search.find(wheel, limits, wanted, steps)
+  intact = search.find(wheel.intact(), limits, wanted, steps)
+  unstocked = sparing.adapt(intact, wheel, limits, wanted, steps)
+  kept = unchanged_by_broken(intact, wheel, limits, wanted, supply, steps)
+  findings = from_stock(kept else unstocked, wheel, limits, wanted, supply, steps)
+  stocked = Stocked {
+    tolerance: supply.stock.tolerance,
+    spokes_without: unstocked.most_spokes(),
+    missed_without: unstocked.missed,
+  }
+
+  Findings { ..findings, stocked }
+}
+
+// Returns what the stock builds on an intact rim, if that's a finished search and leaves the broken
+// holes empty. Another search might pick other lacings that tie with these.
+fn unchanged_by_broken(
+  intact: Findings,
+  wheel: Wheel,
+  limits: Limits,
+  wanted: Int,
+  supply: Supply,
+  steps: Int,
+) -> Findings? {
+  proved require answers(intact.best, wheel.intact(), limits, wanted)
+
+  claim if result is some(kept) { answers(kept.best, wheel, limits, wanted) }
+
+  if wheel.broken.is_empty() { return none }
+  usual = from_stock(intact, wheel.intact(), limits, wanted, supply, steps)
+  spares_broken = usual.best.all(found => wheel.spares_broken(found.pattern.spokes))
+  if usual.missed != :nothing or not spares_broken { return none }
+  sparing.adapt(usual, wheel, limits, wanted, steps)
+}
+
+// Returns the patterns of `start` if the stock builds them all, and otherwise the best that it
+// does.
+fn from_stock(
+  start: Findings,
+  wheel: Wheel,
+  limits: Limits,
+  wanted: Int,
+  supply: Supply,
+  steps: Int,
+) -> Findings {
+  proved require answers(start.best, wheel, limits, wanted)
+
+  claim answers(result.best, wheel, limits, wanted)
+  claim every found in result.best {
+    found.stock_lengths is some(lengths) and builds(supply, found.pattern, lengths)
+  }
+
   var effort = Effort(steps / 10)
-  known = unstocked.best.filter(found => is_known_to_build(supply, found, edit effort))
+  known = start.best.filter(found => is_known_to_build(supply, found, edit effort))
 
   // If the stock builds the whole list, there's no need to look further. That also keeps the
   // lacings as they are where the first search stopped early, and a second might stop elsewhere.
-  builds_all = known.size == unstocked.best.size
+  builds_all = known.size == start.best.size
   search_steps = if builds_all { 0 } else { steps / 10 * 8 }
   findings = if builds_all {
-    copy unstocked
+    copy start
   } else {
     search.find(wheel, limits, wanted, search_steps, supply, known)
   }
@@ -56,13 +107,7 @@ pub fn find(
     :more_even
   }
 
-  stocked = Stocked {
-    tolerance: supply.stock.tolerance,
-    spokes_without: unstocked.most_spokes(),
-    missed_without: unstocked.missed,
-  }
-
-  Findings { best, missed, stocked }
+  Findings { best, missed }
 }
 
 fn is_known_to_build(supply: Supply, found: Found, edit effort: Effort) -> Bool {

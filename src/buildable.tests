@@ -42,3 +42,13 @@ test "a short stock doesn't send the search after more spokes than it has" {
   findings = find(usual(36, 32), crossed(), 1, supply_of("248 7\n251 7\n254 7\n257 7"), 10_000_000)
   expect findings.missed == :nothing and findings.most_spokes() == 16
 }
+
+test "with broken holes, a stock is compared with the answer that has them too" {
+  wheel = Wheel { ..usual(36, 24), broken: [4, 9] }
+  without = sparing.find(wheel, crossed(), 3)
+  everything = supply_of(List.filled_by(40, index => "{235 + index} 1000\n").join(""))
+  expect 0 < without.most_spokes() < 24
+  expect lacings(find(wheel, crossed(), 3, everything)) == lacings(without)
+  expect find(wheel, crossed(), 3, supply_of(each("", "251 12"))).stocked?.spokes_without
+    == without.most_spokes()
+}

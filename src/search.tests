@@ -428,3 +428,41 @@ test "the patterns are as good whichever rim hole is called the first" {
   expect ranked(renumbered, ask(renumbered, 3, none)).map(((_, rank)) => rank)
     == ranked(asked, ask(asked, 3, none)).map(((_, rank)) => rank)
 }
+
+test "with a stock and broken holes, lists the best patterns that suit both" {
+  set_time_limit(120s)
+  (least, most) = each((0, 60), (20, 70), (0, 179))
+  asked = question(each(8, 12, 16), each(9, 12, 16), each(0, 2), least, most)
+  seed = each(0..4)
+  expect_best_in_order(with_broken(with_stock(asked, seed), seed))
+}
+
+test "with both, the search still owns up to all that it missed" {
+  set_time_limit(120s)
+  asked = question(each(12, 16), each(16, 18), 2, 0, 80)
+  seed = each(0..3)
+  expect expect_honest_stops(with_broken(with_stock(asked, seed), seed)).has(:nothing)
+}
+
+// Each pattern's hub position, spokes and stock lengths.
+fn lacings(findings: Findings) -> List<(u32, List<Spoke>, List<Millimetres>?)> {
+  findings.best.map(
+    (Found { pattern, stock_lengths, .. }) => (pattern.mounting.left, pattern.spokes, stock_lengths)
+  )
+}
+
+test "a list that leaves the broken holes empty already stays as it is, whatever the stock" {
+  set_time_limit(120s)
+  asked = with_stock(question(each(12, 16, 24), each(24, 36), 2, 20, 80), each(0..4))
+  wanted = each(1, 3)
+  intact = ask(asked, wanted, none)
+  spare = List.filled_by(asked.rim_holes, hole => hole).filter(hole => {
+    not intact.best.any(found => found.pattern.spokes.any(spoke => spoke.rim_hole == hole))
+  })
+
+  expect intact.missed == :nothing
+  for broken in [copy spare.first_items(1), copy spare.last_items(2), spare] {
+    findings = ask(Question { ..asked, broken }, wanted, none)
+    expect lacings(findings) == lacings(intact) and findings.missed == :nothing
+  }
+}

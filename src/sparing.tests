@@ -7,14 +7,14 @@ fn usual(hub_holes: Int, rim_holes: Int) -> Wheel {
 
 fn crossed() -> Limits { Limits { least: Turn(1, 9), most: Turn(2, 9) } }
 
-pub fn lacings(findings: Findings) -> List<(u32, Int, List<Spoke>)> {
+fn lacings(findings: Findings) -> List<(u32, Int, List<Spoke>)> {
   findings.best.map(
     (Found { pattern, .. }) => (pattern.mounting.left, pattern.repeats, pattern.spokes)
   )
 }
 
 // The rim holes that no listed pattern uses.
-pub fn spare_holes(findings: Findings, rim_holes: Int) -> List<Hole> {
+fn spare_holes(findings: Findings, rim_holes: Int) -> List<Hole> {
   List.filled_by(rim_holes, hole => Hole(hole)).filter(hole => {
     not findings.best.any(found => found.pattern.spokes.any(spoke => spoke.rim_hole == hole))
   })
