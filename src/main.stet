@@ -3,16 +3,18 @@ import cli
 import io
 import system
 import ./buildable
+import ./hole_list { HoleList, list_form }
 import ./millimetres { Millimetres }
 import ./offset { Offset, expected_form }
 import ./pattern { Limits }
 import ./report
 import ./search
 import ./sizes { ByFlange, Erd, FlangeDistance, Sizes, fits_in_rim }
+import ./sparing
 import ./stock { BadLine, Stock, Tolerance }
 import ./supply { Supply }
 import ./turn { Turn }
-import ./wheel { HubHoles, RimHoles, Wheel }
+import ./wheel { Hole, HubHoles, RimHoles, Wheel }
 
 // At half a turn a spoke would pass through the axle, and lean neither way.
 type SpokeAngle = Turn where not Turn(1, 2).is_at_most(it), "must be less than half a turn"
@@ -29,12 +31,15 @@ type PatternCount = Int where 1 <= it <= 100
 // With the sizes, --stock lists only the patterns that your spokes can build. Each line
 // of its FILE has a length and a count (250.5 12). Blank lines and lines that start
 // with # are skipped.
+// A LIST is rim hole numbers with commas between them (8,2), counting from 1 as the lacing
+// table does. A second --broken adds to the first.
 data Options {
   hub: HubHoles,  // holes in the hub, on both flanges together
   rim: RimHoles,  // holes in the rim, without the valve's
   // how far the right flange's holes are clockwise from the left's (default: halfway)
   offset: Offset?,
   staggered: Bool,                   // the rim's holes are drilled toward each flange in turn
+  broken: List<HoleList>,            // rim holes that can't take a spoke
   min_angle: SpokeAngle,             // the smallest spoke angle to accept
   max_angle: SpokeAngle,             // the largest spoke angle to accept
   patterns: PatternCount = 3,        // the most patterns to print
@@ -49,6 +54,8 @@ data Options {
     "--offset must be an angle, and less than the one between a flange's holes",
     min_angle.is_at_most(max_angle), "--min-angle is above --max-angle",
     not staggered or rim % 2 == 0, "a --staggered rim has an even number of holes",
+    broken.all(list => list.numbers.all(number => number <= rim)),
+    "--broken has a number that's above the rim's count",
     is_within_rim(flange_diameter, erd),
     "--flange-diameter must be from 10 mm up to the ERD less 50"
 
@@ -56,6 +63,7 @@ Options is cli.Cli {
   hub as "--hub HOLES",
   rim as "--rim HOLES",
   offset as "--offset ANGLE",
+  broken as "--broken LIST",
   min_angle as "--min-angle ANGLE",
   max_angle as "--max-angle ANGLE",
   patterns as "--patterns N",
@@ -126,11 +134,26 @@ fn Options.wheel(self) -> Wheel {
     result.offset.numerator * @hub == result.offset.denominator
   }
 
+  // Its broken holes are just the ones that were named.
+  claim every list in @broken {
+    every number in list.numbers { result.broken.any(hole => hole + 1 == number) }
+  }
+
+  claim every hole in result.broken {
+    any list in @broken { list.numbers.has(hole + 1) }
+  }
+
+  var broken = List<Hole>()
+  for list in @broken {
+    for number in list.numbers { broken.push_unique(number - 1) }
+  }
+
   Wheel {
     hub_holes: @hub,
     rim_holes: @rim,
     offset: @offset?.angle else Turn(1, @hub),
     is_staggered: @staggered,
+    broken,
   }
 }
 
@@ -153,12 +176,12 @@ fn print(text: Str) -> u8 {
   0
 }
 
-// Whether the offset has a unit as a separate word, as in `--offset 25 mm`.
-fn has_loose_unit(words: [Str]) -> Bool {
+// Whether a word that `is_stray` follows the option's value, as in `--offset 25 mm`.
+fn has_loose_word(words: [Str], option: Str, is_stray: fn(Str) -> Bool) -> Bool {
   for at, word in words {
-    if word != "--offset" and not word.starts_with("--offset=") { continue }
-    after_value = words.get(if word == "--offset" { at + 2 } else { at + 1 })
-    if after_value is some("mm" | "deg") { return true }
+    if word != option and not word.starts_with("{option}=") { continue }
+    after_value = words.get(if word == option { at + 2 } else { at + 1 })
+    if after_value is some(next) and is_stray(next) { return true }
   }
 
   false
@@ -168,8 +191,12 @@ fn has_loose_unit(words: [Str]) -> Bool {
 fn explain(stop: cli.Error, words: [Str]) -> u8 {
   if stop.reason is :help { return print(stop.help.map(line => "{line}\n").join("")) }
 
-  mistake: LogLine = if stop.reason is :no_operands and has_loose_unit(words) {
+  has_operand = stop.reason is :no_operands
+  mistake: LogLine = if has_operand
+      and has_loose_word(words, "--offset", word => word is "mm" | "deg") {
     "--offset {system.unquoted_line(expected_form)}"
+  } else if has_operand and has_loose_word(words, "--broken", word => not word.starts_with("--")) {
+    "--broken {system.unquoted_line(list_form)}"
   } else if stop.reason is :invalid and stop.name.unquoted() == "--patterns" {
     // A message on the type would be left out for a number that is too large for an Int.
     "--patterns: must be at least 1 and at most 100"
@@ -206,7 +233,7 @@ fn main() -> u8 {
   findings = if supply is some(given) {
     buildable.find(wheel, limits, options.patterns, given)
   } else {
-    search.find(wheel, limits, options.patterns)
+    sparing.find(wheel, limits, options.patterns)
   }
 
   if findings.best.is_empty() {

@@ -465,3 +465,46 @@ test "a stock file that's missing, too large or has a bad line is refused" with 
     expect_refusal(arguments, "100,000 bytes")
   })
 }
+
+const broken_24_36: [u8] = embed "../test/expected/broken-hub-24-rim-36.txt"
+const broken_12_24: [u8] = embed "../test/expected/broken-hub-12-rim-24.txt"
+const broken_stock_12_24: [u8] = embed "../test/expected/broken-stock-hub-12-rim-24.txt"
+
+const roomy_rim = "--hub 24 --rim 36 --min-angle 40 --max-angle 80"
+const staggered_rim = "--hub 12 --rim 24 --staggered --min-angle 40 --max-angle 80"
+
+test "broken holes are shown in the heading and the lacing table" with scenarios {
+  expect_answer("{roomy_rim} --patterns 1 --broken 8,2", broken_24_36)
+}
+
+test "a repeated hole counts once, and a second list adds to the first" with scenarios {
+  expect_answer("{staggered_rim} --patterns 2 --broken 24,3,24 --broken 10", broken_12_24)
+}
+
+test "broken holes work with a stock" with scenarios {
+  with_tool(() => {
+    expect run_with_stock("{staggered_rim} --patterns 1 {measured} --broken 7", "254 6\n248 6\n")
+      == CommandResult { stdout: broken_stock_12_24.utf8_lossy() }
+  })
+}
+
+test "the hub is turned in the rim, so that a broken hole is one of the empty ones" with scenarios {
+  with_tool(() => {
+    printed = run_command("{roomy_rim} --patterns 1 --broken 1").stdout
+    expect printed.contains(
+      "      1      24        6       2    1            0          0  55 to 60"
+    )
+    expect printed.contains("left hub hole 1 is 1/36 turn (10 deg) clockwise from rim hole 1.")
+    expect printed.contains("\n       1  broken\n       2  left ")
+  })
+}
+
+test "anything but a list of the rim's holes is refused" with scenarios {
+  with_tool(() => {
+    for list in [" 0", " 2,37", " 2,,8", " 2,", " -1", " 8 2", " 8 ,2", "=", "", " 37 --broken 2"] {
+      expect_refusal("{roomy_rim} --broken{list}", "--broken")
+    }
+
+    expect run_command("{roomy_rim} --broken=1,36").exit_code == 0
+  })
+}
