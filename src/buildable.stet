@@ -44,7 +44,13 @@ pub fn find(
     missed_without: unstocked.missed,
   }
 
-  Findings { ..findings, stocked }
+  has_none_if_intact = if unstocked.best.is_empty() {
+    unstocked.has_none_if_intact
+  } else {
+    kept is some(usual) and usual.rules_out_all()
+  }
+
+  Findings { ..findings, stocked, has_none_if_intact }
 }
 
 // Returns what the stock builds on an intact rim, if that's a finished search and leaves the broken

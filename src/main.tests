@@ -508,3 +508,43 @@ test "anything but a list of the rim's holes is refused" with scenarios {
     expect run_command("{roomy_rim} --broken=1,36").exit_code == 0
   })
 }
+
+test "says that the broken holes leave no pattern, with a stock or without" with scenarios {
+  question = "--hub 8 --rim 8 --min-angle 0 --max-angle 80 --broken 1,2,3,4,5,6,7,8"
+  with_tool(() => {
+    expect run_command(question) == no_pattern(
+      "with the broken holes left empty, no pattern has all its spokes from 0 turn (0 deg) to 2/9 turn (80 deg)"
+    )
+    for stock in ["", "240 99\n241 99"] {
+      expect run_with_stock("{question} {measured}", stock) == run_command(question)
+    }
+  })
+}
+
+// Spokes of this length only suit a quarter turn, and a pair on each flange fills this rim's
+// sector.
+test "says that they leave none that the stock can build" with scenarios {
+  question = "--hub 8 --rim 8 --min-angle 0 --max-angle 90 {measured}"
+  with_tool(() => {
+    expect run_with_stock(question, "266 8").exit_code == 0
+    expect run_with_stock("{question} --broken 1", "266 8") == no_pattern(
+      "with the broken holes left empty, no pattern can be built from this stock. Without --stock, this wheel takes 4 spokes."
+    )
+    expect run_with_stock("{question} --broken 1", "100 8") == no_pattern(
+      "no pattern can be built from this stock. Without --stock, this wheel takes 4 spokes."
+    )
+  })
+}
+
+test "the broken holes aren't blamed if there's no pattern anyway" with scenarios {
+  with_tool(() => {
+    for question in [
+      "--hub 18 --rim 32 --min-angle 0 --max-angle 90",
+      "--hub 36 --rim 24 --offset 7deg --min-angle 0 --max-angle 90",
+      "--hub 36 --rim 36 --min-angle 56 --max-angle 59.9",
+    ] {
+      expect run_command("{question} --broken 3") == run_command(question)
+      expect run_with_stock("{question} {measured} --broken 3", "250 99") == run_command(question)
+    }
+  })
+}

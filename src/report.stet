@@ -163,7 +163,15 @@ pub fn why_none(wheel: Wheel, limits: Limits, findings: Findings) -> Text {
   } else if wheel.mountings().is_empty() {
     step = wheel.offset_step().describe()
     "no pattern can balance both flanges, because the offset isn't a multiple of {step}"
-  } else if findings.stocked is some(stocked) and stocked.spokes_without > 0 {
+  } else if wheel.broken.is_empty() or findings.has_none_if_intact {
+    why_none_found(limits, findings)
+  } else {
+    "with the broken holes left empty, {why_none_found(limits, findings)}"
+  }
+}
+
+fn why_none_found(limits: Limits, findings: Findings) -> Text {
+  if findings.stocked is some(stocked) and stocked.spokes_without > 0 {
     reason = if findings.missed == :more_spokes {
       "the search stopped early, before it had found a pattern for this stock"
     } else {

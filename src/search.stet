@@ -18,12 +18,19 @@ pub fn usual_effort(wheel: Wheel) -> Int {
 // them, and `stocked`.
 pub data Found { pattern: Pattern, score: Score, stock_lengths: List<Millimetres>? = none }
 
-pub data Findings { best: List<Found>, missed: Missed, stocked: Stocked? = none }
+pub data Findings {
+  best: List<Found>,
+  missed: Missed,
+  stocked: Stocked? = none,
+  has_none_if_intact: Bool = false,  // there'd be no pattern even if no hole were broken
+}
 
 // The stock's tolerance, and how the same question is answered without a stock.
 pub data Stocked { tolerance: Millimetres, spokes_without: Int, missed_without: Missed }
 
 pub fn Findings.most_spokes(self) -> Int { @best.first()?.pattern.spokes.size else 0 }
+
+pub fn Findings.rules_out_all(self) -> Bool { @best.is_empty() and @missed != :more_spokes }
 
 fn is_worth_trying(hope: Score, shortlist: Shortlist, effort: Effort) -> Bool {
   match effort.missed() {

@@ -38,7 +38,14 @@ pub fn adapt(
   if wheel.broken.is_empty() { return copy intact }
 
   known = shift_each(intact.best, wheel)
-  if known.size == intact.best.size { return Findings { best: known, missed: intact.missed } }
+  if known.size == intact.best.size {
+    return Findings {
+      best: known,
+      missed: intact.missed,
+      has_none_if_intact: intact.rules_out_all(),
+    }
+  }
+
   search.find(wheel, limits, wanted, allowed, known: known)
 }
 
