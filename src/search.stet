@@ -67,6 +67,9 @@ pub fn find(
   var steps_left = allowed else usual_effort(wheel)
   var searches_left = wheel.repeat_counts().size * wheel.mountings().size
 
+  // A longer shift only turns a lacing into another that the same sector has.
+  shifts = wheel.shifts(wheel.symmetry())
+
   // The smallest sectors come first, so that a tie goes to the pattern that repeats more often.
   for repeats in wheel.repeat_counts() {
     invariant shortlist.is_for(wheel) and shortlist.capacity == wanted
@@ -80,15 +83,20 @@ pub fn find(
 
       // Each search gets an equal share of what's left, so large sectors get what small ones spare.
       var sector = Sector(mounting, limits, repeats, supply)
-      var effort = Effort(steps_left / searches_left)
-      for (shift, hope) in promising_shifts(edit sector, edit effort) {
+      var share_left = steps_left / searches_left
+      for at, shift in shifts {
+        var effort = Effort(part_for_shift(wheel, share_left, shifts.size - at))
         sector.start(shift)
-        explore(edit sector, hope, supply, edit shortlist, edit effort)
-        if effort.missed() != :nothing { has_stopped_early = true }
-        if effort.missed() == :more_spokes { untried_spokes = max(untried_spokes, hope.spokes) }
+        if sector.best_hope(edit effort) is some(hope) {
+          explore(edit sector, hope, supply, edit shortlist, edit effort)
+          if effort.missed() != :nothing { has_stopped_early = true }
+          if effort.missed() == :more_spokes { untried_spokes = max(untried_spokes, hope.spokes) }
+        }
+
+        share_left -= effort.spent
+        steps_left -= effort.spent
       }
 
-      steps_left -= effort.spent
       searches_left -= 1
     }
   }
@@ -115,19 +123,10 @@ pub fn find(
   Findings { best, missed }
 }
 
-// Lists the shifts that may have a pattern, best first. They share one search's effort, since a
-// part of it for each wouldn't lace a large wheel even once.
-fn promising_shifts(edit sector: Sector, edit effort: Effort) -> List<(Int, Score)> {
-  claim sector.mounting == old sector.mounting
-
-  var promising = List<(Int, Score)>()
-  for shift in sector.mounting.wheel.shifts(sector.mounting.wheel.symmetry()) {
-    sector.start(shift)
-    if sector.best_hope(edit effort) is some(hope) { promising.push((shift, hope)) }
-  }
-
-  promising.sort_with((a, b) => a.1.beats(b.1))
-  promising
+// Some shifts look promising and have nothing, so one mustn't use up the others' steps. But on a
+// large wheel, an equal part wouldn't lace it even once.
+fn part_for_shift(wheel: Wheel, share_left: Int, shifts_left: Int) -> Int {
+  max(share_left / shifts_left, min(share_left, 3000 * wheel.hub_holes * wheel.rim_holes))
 }
 
 // Offers every way to finish the sector that could earn a place, and leaves the sector as it was.

@@ -36,7 +36,12 @@ expect_text err 'the output is incomplete'
 expect_exit 0 timeout 60 "$PROGRAM" --hub 360 --rim 360 --offset 0.5deg --min-angle 0 --max-angle 179
 expect_text out 'The search stopped early'
 
+# The first shifts have room for 32 spokes and no way to lace them, and could take all the effort.
+expect_exit 0 "$PROGRAM" --hub 48 --rim 36 --min-angle 30 --max-angle 60 --broken 2,34
+expect_text out 'Pattern 1: 32 spokes'
+
 expect_exit 0 "$PROGRAM" --help
+expect_text out '--broken LIST'
 expect_text out usage
 expect_text out 22.5deg
 
