@@ -131,3 +131,14 @@ for question in (
 CROWDED = [(length, draw.randint(0, 9)) for length in range(10, 10001)]
 stocked, _ = lace("--hub 996 --rim 998 --min-angle 40 --max-angle 80", LARGEST, CROWDED, 50)
 assert most_spokes(stocked) == 992
+
+# With broken holes, the sentence about --stock is about the same rim, and a full stock changes nothing.
+for hub, rim in ((36, 24), (24, 36), (32, 36), (28, 32)):
+    for _ in range(5):
+        broken = draw.sample(range(1, rim + 1), 2)
+        question = f"--hub {hub} --rim {rim} --min-angle 40 --max-angle 80 --broken %d,%d" % (*broken,)
+        lines = [(10 * draw.randint(244, 263), draw.randint(4, 20)) for _ in range(5)]
+        stocked, _ = lace(question, WHEELCHAIR, lines, 10)
+        assert not re.search(r"^ +(%d|%d)  (left|right|empty)" % (*broken,), stocked, re.M)
+        stocked, plain = lace(question, LARGEST, EVERYTHING, 5)
+        assert lacings(stocked) == lacings(plain)

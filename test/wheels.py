@@ -7,6 +7,7 @@ import cmath
 import itertools
 import math
 import os
+import random
 import re
 import subprocess
 from collections import Counter, defaultdict, namedtuple
@@ -30,7 +31,7 @@ Summary = namedtuple(
 )
 
 
-def check_pattern(text, hub, rim, offset, least, most, staggered):
+def check_pattern(text, hub, rim, offset, least, most, staggered, broken):
     """Checks one pattern's tables, and returns what the comparison should say of it."""
     title = re.match(r"(\d+) spokes, repeating (\d+) times \(every (\d+) rim holes\)\n", text)
     count, repeats, sector_holes = map(int, title.groups())
@@ -52,10 +53,14 @@ def check_pattern(text, hub, rim, offset, least, most, staggered):
         angles[flange].append(angle)
         groups[group].append((flange, abs(angle), rim_hole))
 
-    # Each rim hole has one row, which is a spoke's or says that it's empty.
+    # Each rim hole has one row, which says that it's broken if it is, or else is a spoke's or empty.
     rows = text.partition("\nRim hole ")[2].strip().splitlines()[1:]
     assert [int(row.split()[0]) for row in rows] == list(range(1, rim + 1))
-    assert all(SPOKE.match(row) or row.split()[1:] == ["empty"] for row in rows)
+    for hole, row in enumerate(rows, 1):
+        if hole in broken:
+            assert row.split()[1:] == ["broken"]
+        else:
+            assert SPOKE.match(row) or row.split()[1:] == ["empty"]
 
     # No hole takes two spokes, and the pattern repeats.
     assert count == len({end[:2] for end in ends}) == len({end[2] for end in ends}) == len(ends)
@@ -152,11 +157,12 @@ def check_comparison(text, summaries):
     assert len({summary.spoke_set for summary in summaries}) == len(summaries)
 
 
-def check_heading(text, hub, rim, offset, least, most, staggered):
+def check_heading(text, hub, rim, offset, least, most, staggered, broken):
     heading = dict(re.findall(r"^(.+): +(.+)$", text.partition("\n\n")[0], re.M))
     drilling, rim_side = ("staggered", rim // 2) if staggered else ("centre-drilled", rim)
     assert heading["Hub"] == f"{hub} holes, {hub // 2} on each flange"
     assert heading["Rim"].startswith(f"{rim} holes, {drilling}")
+    assert heading.get("Broken holes") == (" ".join(map(str, sorted(broken))) or None)
     assert read_angles(heading["Flange offset"]) == [offset]
     assert read_angles(heading["Spoke angles"]) == [Fraction(least, 360), Fraction(most, 360)]
     assert heading["Shared symmetry"] == f"{math.gcd(hub // 2, rim_side)}-fold"
@@ -185,23 +191,25 @@ def check_decimal(text, exact):
     assert error <= Fraction(1, 2000) and text.startswith("~") == (error > 0)
 
 
-def lace(hub, rim, least, most, offset=None, staggered=False, wanted=None):
+def lace(hub, rim, least, most, offset=None, staggered=False, wanted=None, broken=()):
     """Checks every pattern that's printed, and returns how many spokes they have."""
     arguments = f"--hub {hub} --rim {rim} --min-angle {least} --max-angle {most}"
     arguments += "" if offset is None else f" --offset {offset}"
     arguments += " --staggered" if staggered else ""
     arguments += f" --patterns {wanted}" if wanted else ""
+    arguments += f" --broken {','.join(map(str, broken))}" if broken else ""
     print(arguments, flush=True)
     run = subprocess.run([os.environ["PROGRAM"], *arguments.split()], capture_output=True, text=True)
     assert run.returncode == 0, run.stderr
     assert "missed a pattern with more spokes" not in run.stdout
 
     offset = Fraction(1, hub) if offset is None else offset
-    check_heading(run.stdout, hub, rim, offset, least, most, staggered)
+    question = (hub, rim, offset, least, most, staggered, broken)
+    check_heading(run.stdout, *question)
     check_no_strength_is_claimed(run.stdout)
 
     patterns = re.split(r"^Pattern \d+: ", run.stdout, flags=re.M)[1:]
-    summaries = [check_pattern(text, hub, rim, offset, least, most, staggered) for text in patterns]
+    summaries = [check_pattern(text, *question) for text in patterns]
     check_comparison(run.stdout, summaries)
     assert len(patterns) == wanted if wanted else len(patterns) <= 3
     [count] = {summary.spokes for summary in summaries}
@@ -233,7 +241,22 @@ for hub, rim in itertools.product((8, 12, 16, 24), (8, 12, 16, 24, 28, 32)):
 for least in range(0, 120, 7):
     lace(36, 32, least, least + 2)
 
+# Broken holes never add spokes, and it doesn't matter which rim hole is called the first.
+draw = random.Random(1)
+for hub, rim, staggered in itertools.product((24, 28, 32, 36), (24, 32, 36), (False, True)):
+    broken = draw.sample(range(1, rim + 1), draw.randint(1, 3))
+    renumbered = [(hole + 1) % rim + 1 for hole in broken]
+    count = lace(hub, rim, 30, 80, staggered=staggered, broken=broken)
+    assert count == lace(hub, rim, 30, 80, staggered=staggered, broken=renumbered)
+    assert count <= lace(hub, rim, 30, 80, staggered=staggered)
+
+# A rim with holes to spare loses no spoke to any one of them.
+for hole in range(1, 37):
+    assert lace(24, 36, 40, 80, broken=[hole]) == 24
+
 assert lace(36, 27, 30, 80) == 24
 assert lace(1000, 1000, 0, 179) == 1000
 assert lace(1000, 1000, 0, 179, wanted=100) == 1000
 assert lace(996, 998, 40, 80) == 992
+assert lace(996, 998, 40, 80, broken=[7]) == 992
+assert lace(996, 998, 40, 80, broken=[7, 100, 333, 334, 801]) >= 976
