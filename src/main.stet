@@ -161,6 +161,14 @@ fn Options.wheel(self) -> Wheel {
 claim before search.find(wanted: wanted) { wanted <= 100 }
 claim before report.patterns(findings: findings) { findings.best.size <= 100 }
 
+// No listed pattern puts a spoke in a hole that the options say is broken.
+claim before report.patterns(wheel: wheel) { Options.wheel returned wheel }
+claim before report.patterns(wheel: wheel, findings: findings) {
+  every found in findings.best {
+    every spoke in found.pattern.spokes { not wheel.broken.has(spoke.rim_hole) }
+  }
+}
+
 // Nothing is printed in any other way, so lost output always gets its exit code.
 claim never uses Console except [print]
 claim never uses Stdout except [print]
