@@ -35,7 +35,8 @@ None.
 - With `--stock`, only patterns that can be built count, so the rules below on most spokes, order and
   duplicates apply among those. With unlike flanges, a pattern may be buildable only one way round.
 - With `--broken`, only patterns that leave those holes empty count, in the same way. The hub may sit
-  at any position in the rim, so which hole I call number 1 doesn't change how good the patterns are.
+  at any position in the rim, so which hole I call number 1 doesn't change how good the best patterns
+  are.
 - If the search without `--broken` doesn't stop early, and its whole list leaves those holes empty, the
   same lacings are listed. That holds with a stock too.
 - A broken hole counts as an empty one for Gap and for the note on spacing. The shared symmetry

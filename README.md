@@ -3,7 +3,7 @@
 Finds repeating spoke patterns for a salvaged hub and rim whose hole counts differ. It prints a
 comparison of the best few, and for each one its groups of equal-length spokes and a lacing table.
 Given the wheel's sizes it works out spoke lengths, and given your stock it lists only what you can
-build.
+build. It can also keep spokes out of a rim's broken holes.
 
 The patterns are geometry only. None is strength-tested, and spoke clearance isn't checked.
 
@@ -20,6 +20,7 @@ The patterns are geometry only. None is strength-tested, and spoke clearance isn
 | `--offset` | How far the right flange's holes are clockwise from the left's, seen from the right. It's an angle, not a distance. The default is halfway between them, as on most hubs. |
 | `--min-angle`, `--max-angle` | The spoke angles to accept, ends included. The angle is at the axle, between a spoke's hub hole and its rim hole: 0 is radial, and three-cross on 36 holes is 60. |
 | `--staggered` | The rim's holes face left and right in turn. Without this, any hole may go to either flange. |
+| `--broken` | Rim holes that can't take a spoke, with commas between them, as in `8,2`. |
 | `--patterns` | The most patterns to print, from 1 to 100. The default is 3. |
 | `--erd` | The effective rim diameter, from 100 to 1000. |
 | `--flange-diameter` | Through the holes' centres, from 10 up to the ERD less 50. |
@@ -52,6 +53,23 @@ still listed, for you to judge, and a pattern with no note isn't known to be sou
 It exits with 0 if it printed patterns, 1 if it found none (and says why), 2 for a mistake in the
 command line or a stock file that's unreadable or has a bad line, and 3 if the output couldn't be
 written.
+
+## Broken rim holes
+
+    out/lace --hub 24 --rim 36 --min-angle 40 --max-angle 80 --broken 8,2
+
+Number the rim's holes as the lacing table does, from 1 to the rim's count. Their order doesn't
+matter, a repeated number counts once, and a second `--broken` adds to the first. Only patterns that
+leave them all empty are listed, with a stock or without. The heading lists them, and their rows in
+each lacing table say `broken`. If they leave no pattern, the message says so.
+
+If the answer without `--broken` didn't stop early and leaves those holes empty, you get the same
+lacings. Otherwise the hub may sit elsewhere in the rim, so go by each pattern's "Once laced" line. A
+pattern repeats, so a broken hole also keeps its repeats empty, and can cost several spokes.
+
+Broken holes can take a second search, which doubles the longest wait. It's also likelier to stop
+early, which it always says. On wheels with hundreds of holes, it may then list far fewer spokes than
+would fit.
 
 ## Spoke lengths
 
@@ -93,6 +111,7 @@ hundreds of holes, it may then list far fewer spokes than the stock could build.
 **Checked on every run,** over the whole wheel, before a pattern is printed. It's proved that no
 pattern that breaks one of these gets past the check, which would stop the program:
 - No hole takes two spokes, and every spoke joins holes that exist.
+- No spoke is in a broken hole.
 - The pattern repeats around the wheel at least twice.
 - On each flange, as many spokes lean backward at an angle as lean forward at it.
 - Every spoke's angle is within the limits.
@@ -109,8 +128,10 @@ pattern that breaks one of these gets past the check, which would stop the progr
 - Each spoke is in exactly one group. A group holds exactly the spokes with its flange and angle, and
   none is empty or listed twice.
 - The lacing table has a row for each rim hole. Each spoke's row gives its rim hole, flange, hub hole
-  and lean, and every other row says "empty". This stops at the table's cells: its Turn and Group
-  columns, and laying it out as text, are only tested.
+  and lean, and every other row says "broken" if its hole is, or else "empty". This stops at the
+  table's cells: its Turn and Group columns, and laying it out as text, are only tested.
+- The holes that count as broken are exactly the numbers read from every `--broken`, and every listed
+  pattern has passed the check against them. Reading a list's digits is only tested.
 - The search's patterns are for the wheel and the limits that it was given. There are no more than
   were asked for, and they're in the order of their scores (spokes, Gap, Same flange, Same lean and
   range of angles), with a stock or without. Working out a pattern's score is only tested.
@@ -129,11 +150,16 @@ pattern that breaks one of these gets past the check, which would stop the progr
 - That the same holds among the patterns that a stock can build, and that each group gets the nearest
   length that the rest allow. The model tries every way to share out the stock, and agrees on small
   wheels and on six pairs of parts with up to 36 holes.
-- That a stock which can build everything changes no lacing.
+- That the same holds among the patterns that leave the broken holes empty. The model tries every
+  position of the hub, and agrees on small wheels, with a stock or without, and on six pairs of parts
+  with up to 36 holes.
+- That a stock which can build everything changes no lacing, and nor do broken holes that the list
+  leaves empty already.
 - That a search which stops early says what it may have missed. This is compared with the same model.
   It can happen on ordinary parts, with wide limits or a long list.
 - That the search's time is bounded, on wheels of up to 480 holes, and that sharing out a stock stops
-  when its effort runs out. That a stock at most doubles the longest time was only measured by hand.
+  when its effort runs out. That a stock at most doubles the longest time was only measured by hand,
+  and so was the time with broken holes.
 - Reading the command line, and the printed text. For wheels of up to 1,000 holes, a separate script
   rechecks the heading, the comparison, the order, the notes and each pattern's tables from the hole
   numbers, and that equal tensions would neither pull the hub aside nor wind it up.
