@@ -163,6 +163,7 @@ claim before report.patterns(findings: findings) { findings.best.size <= 100 }
 
 // No listed pattern puts a spoke in a hole that the options say is broken.
 claim before report.patterns(wheel: wheel) { Options.wheel returned wheel }
+
 claim before report.patterns(wheel: wheel, findings: findings) {
   every found in findings.best {
     every spoke in found.pattern.spokes { not wheel.broken.has(spoke.rim_hole) }
