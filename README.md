@@ -108,8 +108,13 @@ hundreds of holes, it may then list far fewer spokes than the stock could build.
 
 ## How sure you can be
 
-**Checked on every run,** over the whole wheel, before a pattern is printed. It's proved that no
-pattern that breaks one of these gets past the check, which would stop the program:
+The proofs start once the command line and the stock file have been read, and stop before the answer is
+written out. So for every rule below, reading what you gave and printing the answer are only tested.
+That includes the numbers in a `--broken` list, the group table, the "Once laced" line and the stock
+totals.
+
+**Checked on every run,** over the whole wheel, before anything is printed. A pattern that broke one of
+these rules would stop the program, and it's proved that the check can't miss one:
 - No hole takes two spokes, and every spoke joins holes that exist.
 - No spoke is in a broken hole.
 - The pattern repeats around the wheel at least twice.
@@ -117,29 +122,27 @@ pattern that breaks one of these gets past the check, which would stop the progr
 - Every spoke's angle is within the limits.
 - Both flanges have spokes, and the same number.
 - On a staggered rim, every spoke goes to the flange that its hole faces.
-- With a stock, each group's stock length is within the tolerance of its own, and the groups take no
-  more of a length than the stock has. Reading the stock file, working out a group's own length and
-  printing the two are only tested.
+- With a stock, each group gets a length that's within the tolerance of the one it needs, and no length
+  is overdrawn. Working out the length that it needs is only tested.
 
-**Proved,** for every run that isn't stopped by such a check:
-- A spoke's angle is exactly the one between its two holes, for evenly spaced holes and the given
-  offset. It's compared with the limits without rounding.
-- A repeat turns both ends of a spoke by exactly one sector, which keeps its angle.
-- Each spoke is in exactly one group. A group holds exactly the spokes with its flange and angle, and
-  none is empty or listed twice.
-- The lacing table has a row for each rim hole. Each spoke's row gives its rim hole, flange, hub hole
-  and lean, and every other row says "broken" if its hole is, or else "empty". This stops at the
-  table's cells: its Turn and Group columns, and laying it out as text, are only tested.
-- The holes that count as broken are exactly the numbers read from every `--broken`, and every listed
-  pattern has passed the check against them. Reading a list's digits is only tested.
-- The search's patterns are for the wheel and the limits that it was given. There are no more than
-  were asked for, and they're in the order of their scores (spokes, Gap, Same flange, Same lean and
-  range of angles), with a stock or without. Working out a pattern's score is only tested.
-- No answer is made from a list of more than 100 patterns.
-- An offset other than zero is only accepted if it ends in `deg` or has a fraction's `/`, and the
-  wheel gets the offset that was accepted. Reading its digits is only tested.
+**Proved:**
+- A spoke's angle is exactly the one between its two holes, if the holes are evenly spaced. It's
+  compared with the limits without rounding.
+- Each repeat of a spoke is exactly one sector further round at both ends, and has the same angle.
+- Each spoke is in exactly one group, with all the others of its flange and angle. No group is empty or
+  appears twice.
+- The lacing table has a row for each rim hole. A spoke's row has the right flange, hub hole and lean.
+  Any other row says "broken" if its hole is, or else "empty". The Turn and Group columns are only
+  tested.
+- Every hole number that's read from `--broken` counts as broken, and no other does.
+- The search lists no more patterns than it was asked for, and never more than 100. They're for the
+  wheel and the limits that it was given.
+- The patterns all have the same number of spokes, and are in order of Gap, Same flange, Same lean and
+  range of angles. Working out those five figures is only tested.
+- An offset other than zero is accepted only with `deg` or as a fraction, and the wheel gets the offset
+  that was read.
 - A pattern gets each note exactly when that note's rule says so, without rounding, and the note on
-  spacing has exactly the widest angle. The notes' order, wording and printing are only tested.
+  spacing has exactly the widest angle. The notes' order and wording are only tested.
 
 **Only tested:**
 - That the patterns listed are the best, that there's none when it says so, that a tie goes to the
