@@ -45,3 +45,43 @@
    - The file starts with a comment, and its lines end in a bare carriage return, as some old Mac
      programs write them: `# top\r250 12\r252 12\r`. It's all taken for one comment. Without the
      comment, it's refused.
+
+## 2027-01-09, at 89df466
+
+**No bug found.** This second review looked where the first didn't, and used the release build that
+README.md describes.
+
+### What I tried
+- **Wheels beyond the first model.** A new model lists every set of rim holes that each flange can fill,
+  at every hub position. It gave the same number of spokes on 1,445 drawn questions with a part of 40 to
+  64 holes, and limits up to 25 degrees apart. They mixed broken holes, staggered rims and offsets, but
+  had no stock. Another 50 were too large for it.
+- **Wider limits.** 11,700 questions with no stock or broken holes: each pair of eleven counts from 12
+  to 48 and nine pairs with up to 144, at every range in tens of degrees up to 90. Wider limits never
+  lost a spoke, and the slowest run took 2 s.
+- **Changing one option.** About 4,000 runs with drawn shelves of up to ten lengths, on 20 to 48 holes.
+  I changed `--patterns` to 1 and 100, swapped the flanges' sizes, raised the tolerance, added stock,
+  narrowed the angles and left out `--broken`. An easier question never got fewer spokes, or a less even
+  list without a warning. The order, the repeats and the word "broken" in a refusal were right too.
+- **A stock with nothing to spare,** made from a listed pattern of 36 to 240 holes, and then one spoke
+  short, in about 1,000 runs. The exact stock always kept the lacing, and nothing panicked.
+- **The command line and files.** Repeated, misspelt and joined options, and fractions with 19 digits.
+  A stock that's named like an option, on standard input, a folder, endless, in UTF-16, joined to itself
+  or overwritten during the search. Output that's closed, read-only or over a size limit, and a full
+  disk for messages. Each gave the exit code that README.md promises.
+
+### For the owner to decide
+The two questions above are still open. These are new, and both follow the rules as written.
+
+3. **A decimal comma in `--flange-distance` is read as two sizes.** With `--hub 36 --rim 24 --min-angle
+   40 --max-angle 80 --erd 530 --flange-diameter 50`, he gives `--flange-distance 32,5` and means 32.5.
+   That's taken as left 32 and right 5, so R1 is 250.3 mm where it should be 252.4, which is twice the
+   default tolerance out. Only the heading shows it. The same slip is refused in `--erd`,
+   `--flange-diameter`, `--tolerance` and the stock file. Should a lone digit after the comma need `mm`?
+4. **A half-radial pattern is listed one way round, and nothing says that it can be reversed.**
+   `--hub 32 --rim 16 --min-angle 0 --max-angle 20 --erd 530 --flange-diameter 90,45 --flange-distance 30
+   --patterns 100` lists one pattern, whose large left flange is radial and "can't drive or brake the
+   rim". If that's the brake's side, he may give up on these parts. Yet the same lacing with the right
+   flange radial fits, and a stock of `222 8` and `243 8` prints it. NOTES.md counts the two as one,
+   though here they need different lengths. Should the answer mention the other, or list it when the
+   flanges differ?
