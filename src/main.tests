@@ -348,6 +348,36 @@ test "a size is accepted up to its limits, and no further" with scenarios {
   })
 }
 
+test "a distance with a decimal comma is refused, and shown both ways" with scenarios {
+  with_tool(() => {
+    expect_refusal(
+      with_sizes("530", "50", "32,5"),
+      "--flange-distance could be one size or two: write 32.5 for both flanges, or 32mm,5mm for left and right",
+    )
+    expect_refusal(
+      with_sizes("530", "50", "28,0mm"),
+      "write 28.0 for both flanges, or 28mm,0mm for",
+    )
+  })
+}
+
+test "any other pair of distances is the left's and the right's" with scenarios {
+  (distance, read) = each(
+    ("32mm,5mm", "left 32 mm, right 5 mm"),
+    ("32mm,5", "left 32 mm, right 5 mm"),
+    ("32,5.0", "left 32 mm, right 5 mm"),
+    ("32.0,5", "left 32 mm, right 5 mm"),
+    ("32,05", "left 32 mm, right 5 mm"),
+    ("32,.5", "left 32 mm, right 0.5 mm"),
+    ("32,50", "left 32 mm, right 50 mm"),
+  )
+
+  with_tool(() => {
+    expect run_command(with_sizes("530", "50", distance)).stdout
+      .contains("Flange distance:  {read}\n")
+  })
+}
+
 const stock_36_24: [u8] = embed "../test/expected/stock-hub-36-rim-24.txt"
 const stock_16_12: [u8] = embed "../test/expected/stock-hub-16-rim-12.txt"
 
