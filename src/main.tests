@@ -496,6 +496,28 @@ test "a stock file that's missing, too large or has a bad line is refused" with 
   })
 }
 
+test "no size is read as two if it could be one number with a decimal comma" (
+  first: Digit,
+  others: List<Digit>,
+  decimal: Digit,
+) with scenarios {
+  whole = "{first}{written(others)}"
+  with_tool(() => {
+    for unit in ["", "mm"] {
+      size = "{whole},{decimal}{unit}"
+      for option in ["--erd", "--flange-diameter", "--flange-distance", "--tolerance"] {
+        expect_refusal("{one_angle} {measured} {option} {size}", "lace: {option}")
+      }
+
+      expect_refusal(
+        "{one_angle} {measured} --flange-distance={size}",
+        "write {whole}.{decimal} for both flanges, or {whole}mm,{decimal}mm for",
+      )
+      expect run_with_stock("{one_angle} {measured}", "{size} 24").exit_code == 2
+    }
+  })
+}
+
 const broken_24_36: [u8] = embed "../test/expected/broken-hub-24-rim-36.txt"
 const broken_12_24: [u8] = embed "../test/expected/broken-hub-12-rim-24.txt"
 const broken_stock_12_24: [u8] = embed "../test/expected/broken-stock-hub-12-rim-24.txt"

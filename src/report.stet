@@ -93,7 +93,7 @@ fn size_lines(sizes: Sizes) -> Text {
   """
     ERD:              {sizes.erd} mm
     Flange diameter:  {sizes.flange_diameter.describe()}
-    Flange distance:  {sizes.flange_distance.describe()}
+    Flange distance:  {sizes.flange_distance.by_flange.describe()}
 
     """
 }

@@ -24,9 +24,11 @@ pub ByFlange is Shown {
   fn text(self) -> Text { "{@left},{@right}" }
 }
 
+const by_flange_form =
+  "must be one size or LEFT,RIGHT, in millimetres with one decimal at most (44.5 or 44.5mm,90mm)"
+
 pub ByFlange is FromText {
-  misfit =
-    "must be one size or LEFT,RIGHT, in millimetres with one decimal at most (44.5 or 44.5mm,90mm)"
+  misfit = by_flange_form
 
   fn read(text: Str) -> ByFlange? {
     (left, right) = text.cut(',')
@@ -36,8 +38,39 @@ pub ByFlange is FromText {
 
 pub type Erd = Millimetres where 1000 <= it.tenths <= 10_000, "must be from 100 to 1000 mm"
 
-pub type FlangeDistance = ByFlange
-  where it.left.tenths <= 2000 and it.right.tenths <= 2000, "must be from 0 to 200 mm"
+// Only `read` makes one, so its claims cover every distance that's given. A diameter needs no such
+// care, since one digit is too small for a flange.
+pub type Distance { pub readonly by_flange: ByFlange }
+
+pub Distance is Shown {
+  fn text(self) -> Text { "{@by_flange.left}mm,{@by_flange.right}mm" }
+}
+
+pub Distance is FromText {
+  misfit = by_flange_form
+
+  fn read(text: Str) -> Distance? {
+    // What could be one number is never read as two, and nothing else is refused for that.
+    claim if could_be_one_number(text.trim_suffix("mm")) {
+      result is none
+    } else {
+      result?.by_flange == ByFlange.read(text)
+    }
+
+    Distance { by_flange: try ByFlange.read(text) }
+  }
+}
+
+// Digits, a comma and one digit.
+spec fn could_be_one_number(text: [u8]) -> Bool {
+  text.size >= 3 and every at in 0..text.size {
+    if at == text.size - 2 { text[at] == ',' } else { '0' <= text[at] <= '9' }
+  }
+}
+
+pub type FlangeDistance = Distance
+  where it.by_flange.left.tenths <= 2000 and it.by_flange.right.tenths <= 2000,
+    "must be from 0 to 200 mm"
 
 pub data Sizes { erd: Erd, flange_diameter: ByFlange, flange_distance: FlangeDistance }
   where fits_in_rim(flange_diameter, erd)
@@ -52,7 +85,7 @@ pub fn fits_in_rim(diameter: ByFlange, erd: Erd) -> Bool {
 pub fn Sizes.spoke_length(self, flange: Flange, angle: Turn) -> Millimetres {
   rim = F64(@erd.tenths) / 20.0
   hub = F64(@flange_diameter.on(flange).tenths) / 20.0
-  distance = F64(@flange_distance.on(flange).tenths) / 10.0
+  distance = F64(@flange_distance.by_flange.on(flange).tenths) / 10.0
   cosine = (tau * F64(angle.numerator) / F64(angle.denominator)).cos()
   between_holes = (rim * rim + hub * hub + distance * distance - 2.0 * rim * hub * cosine).sqrt()
   tenths = (10.0 * (between_holes - hole_allowance)).round().to_int()

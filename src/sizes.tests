@@ -5,7 +5,7 @@ pub fn sized(erd: Int, diameter: Str, distance: Str) -> Sizes {
   Sizes {
     erd: Millimetres { tenths: 10 * erd },
     flange_diameter: both(diameter),
-    flange_distance: both(distance),
+    flange_distance: Distance { by_flange: both(distance) },
   }
 }
 
@@ -13,6 +13,10 @@ test "one size is for both flanges, and two are the left's and the right's" {
   expect both("28.6mm").describe() == "left 28.6 mm, right 28.6 mm"
   expect both("44.5mm,90").describe() == "left 44.5 mm, right 90 mm"
   expect ByFlange.read(each("", ",", "30,", ",20", "30,20,10", "30, 20", "30,20.55")) is none
+}
+
+test "a distance is read back as it was written" (distance: Distance) {
+  expect Distance.read("{distance}") == distance
 }
 
 test "each flange's spokes have the length for its own sizes" {
