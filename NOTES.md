@@ -18,6 +18,7 @@ None.
 11. No better buildable pattern is left out, unless the answer says that the search stopped early.
 12. The stock file is never changed.
 13. No listed pattern puts a spoke in a hole that I said is broken.
+14. A size that could be one number with a decimal comma is never read as two.
 
 ## Other rules that a user would notice
 - The offset is an angle, and a spoke's angle is measured at the axle.

@@ -81,6 +81,10 @@ or not at all, and the flanges' two take one size for both, or `LEFT,RIGHT`. The
 `Length mm` column. With rim radius R, flange radius r, distance w and spoke angle a, that's
 √(R² + r² + w² − 2Rr cos a) − 1.2, to the nearest 0.1.
 
+Write a decimal with a point. A flange distance that's digits, a comma and one digit, like `32,5` or
+`32,5mm`, could be one size or two, so it's refused: write `32.5`, or `32mm,5mm`. Only that form is
+caught. `32,5.0` and `32.0,5` are two sizes, and **`32,50` is left 32 and right 50.**
+
 Without the sizes, give a group's Crosses and the hub's hole count to a spoke calculator that accepts
 a fractional cross number.
 
@@ -141,6 +145,9 @@ these rules would stop the program, and it's proved that the check can't miss on
   range of angles. Working out those five figures is only tested.
 - An offset other than zero is accepted only with `deg` or as a fraction, and the wheel gets the offset
   that was read.
+- A flange distance that's digits, a comma and one digit, with or without `mm`, is never accepted, and
+  any other is read just as a flange diameter is. The message, and that the other sizes refuse a
+  decimal comma, are only tested.
 - A pattern gets each note exactly when that note's rule says so, without rounding, and the note on
   spacing has exactly the widest angle. The notes' order and wording are only tested.
 

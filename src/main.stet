@@ -9,7 +9,7 @@ import ./offset { Offset, expected_form }
 import ./pattern { Limits }
 import ./report
 import ./search
-import ./sizes { ByFlange, Erd, FlangeDistance, Sizes, fits_in_rim }
+import ./sizes { ByFlange, Erd, FlangeDistance, Sizes, cut_decimal_comma, fits_in_rim }
 import ./sparing
 import ./stock { BadLine, Stock, Tolerance }
 import ./supply { Supply }
@@ -27,7 +27,8 @@ type PatternCount = Int where 1 <= it <= 100
 // its unit unless it's 0. The offset is an angle, and not a distance in millimetres.
 // A SIZE is in millimetres, with one decimal at most (44.5 or 44.5mm). For spoke lengths,
 // give --erd, --flange-diameter and --flange-distance together. The last two take one
-// size for both flanges, or LEFT,RIGHT.
+// size for both flanges, or LEFT,RIGHT. A distance like 32,5 could be either, so it's
+// refused: write 32.5 or 32mm,5mm.
 // With the sizes, --stock lists only the patterns that your spokes can build. Each line
 // of its FILE has a length and a count (250.5 12). Blank lines and lines that start
 // with # are skipped.
@@ -196,6 +197,14 @@ fn has_loose_word(words: [Str], option: Str, is_stray: fn(Str) -> Bool) -> Bool 
   false
 }
 
+// If the mistake is a flange distance that could be one size or two, says how to write each.
+fn decimal_comma_advice(stop: cli.Error, words: [Str]) -> Text? {
+  if stop.reason is not :invalid or stop.name.unquoted() != "--flange-distance" { return none }
+  given = words[try stop.position].trim_prefix("--flange-distance=")
+  (whole, decimal) = try cut_decimal_comma(given)
+  "write {whole}.{decimal} for both flanges, or {whole}mm,{decimal}mm for left and right"
+}
+
 // Answers a command line that asks for help or has a mistake, and returns the exit code.
 fn explain(stop: cli.Error, words: [Str]) -> u8 {
   if stop.reason is :help { return print(stop.help.map(line => "{line}\n").join("")) }
@@ -209,6 +218,8 @@ fn explain(stop: cli.Error, words: [Str]) -> u8 {
   } else if stop.reason is :invalid and stop.name.unquoted() == "--patterns" {
     // A message on the type would be left out for a number that is too large for an Int.
     "--patterns: must be at least 1 and at most 100"
+  } else if decimal_comma_advice(stop, words) is some(advice) {
+    "--flange-distance could be one size or two: {system.unquoted_line(advice)}"
   } else {
     stop.text()
   }

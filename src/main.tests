@@ -333,7 +333,7 @@ fn with_sizes(erd: Str, diameter: Str, distance: Str) -> Text {
 test "a size is accepted up to its limits, and no further" with scenarios {
   with_tool(() => {
     expect run_command(with_sizes("100", "10,50", "0,200")).exit_code == 0
-    expect run_command(with_sizes("1000", "950,10", "200,0")).exit_code == 0
+    expect run_command(with_sizes("1000", "950,10", "200mm,0mm")).exit_code == 0
     for erd in ["99.9", "1000.1", "530.25", "530,530", "-530"] {
       expect_refusal(with_sizes(erd, "10", "30"), "--erd")
     }

@@ -57,8 +57,23 @@ pub Distance is FromText {
       result?.by_flange == ByFlange.read(text)
     }
 
+    if cut_decimal_comma(text) is not none { return none }
     Distance { by_flange: try ByFlange.read(text) }
   }
+}
+
+// For a size like "32,5" or "32,5mm", returns the digits on each side of the comma.
+pub fn cut_decimal_comma(text: Str) -> (Str, Str)? {
+  (whole, some(decimal)) = text.trim_suffix("mm").cut(',') else return none
+  if is_digits(whole) and is_digits(decimal) and decimal.size == 1 {
+    (whole, decimal)
+  } else {
+    none
+  }
+}
+
+fn is_digits(text: Str) -> Bool {
+  not text.is_empty() and text.bytes.all(byte => byte.is_digit())
 }
 
 // Digits, a comma and one digit.

@@ -84,7 +84,7 @@ def lace(question, sizes, lines, tolerance):
         file.writelines(f"{written(length)} {count}\n" for length, count in lines)
 
     erd, diameters, distances = sizes
-    measured = f"--erd {erd} --flange-diameter %d,%d --flange-distance %d,%d" % (diameters + distances)
+    measured = f"--erd {erd} --flange-diameter %d,%d --flange-distance %dmm,%dmm" % (diameters + distances)
     plain = run(question)
     stocked = run(f"{question} {measured} --stock stock.txt --tolerance {written(tolerance)}")
     assert plain.returncode == 0 and stocked.returncode == (0 if stocked.stdout else 1), stocked.stderr
