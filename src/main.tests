@@ -481,6 +481,16 @@ test "the stock's name may be joined to its option, and the last one counts" wit
   })
 }
 
+const one_stock_only = "--stock can be given only once: put all the stock in one file"
+
+test "a second stock file is refused, and doesn't replace the first" with scenarios {
+  with_tool(() => {
+    write_file("a.txt", "250 12\n252 12\n")
+    write_file("b.txt", "300 12\n")
+    expect_refusal("{usual_angles} {measured} --stock a.txt --stock b.txt", one_stock_only)
+  })
+}
+
 test "a stock file that's missing, too large or has a bad line is refused" with scenarios {
   with_tool(() => {
     arguments = "{one_angle} {measured} --stock stock.txt"
