@@ -491,6 +491,36 @@ test "a second stock file is refused, and doesn't replace the first" with scenar
   })
 }
 
+type StockFile = short | long | both
+data StockOption { file: StockFile, is_joined: Bool, comes_first: Bool }
+type StockOptions = List<StockOption> where 1 <= it.size <= 4
+
+table stock_lines(file: StockFile) -> Str {
+  :short => "249 12\n"
+  :long  => "250 12\n"
+  :both  => "249 12\n250 12\n"
+}
+
+test "all the stock that's given counts, or else it's refused" (options: StockOptions)
+    with scenarios {
+  question = "{one_angle} {measured}"
+  with_tool(() => {
+    var arguments = question, all_lines = ""
+    for StockOption { file, is_joined, comes_first } in options {
+      write_file("{file.name}.txt", stock_lines(file))
+      all_lines.add(stock_lines(file))
+      option = if is_joined { "--stock={file.name}.txt" } else { "--stock {file.name}.txt" }
+      arguments = if comes_first { "{option} {arguments}" } else { "{arguments} {option}" }
+    }
+
+    if options.size == 1 {
+      expect run_command(arguments) == run_with_stock(question, all_lines)
+    } else {
+      expect_refusal(arguments, one_stock_only)
+    }
+  })
+}
+
 test "a stock file that's missing, too large or has a bad line is refused" with scenarios {
   with_tool(() => {
     arguments = "{one_angle} {measured} --stock stock.txt"
