@@ -19,6 +19,7 @@ None.
 12. The stock file is never changed.
 13. No listed pattern puts a spoke in a hole that I said is broken.
 14. A size that could be one number with a decimal comma is never read as two.
+15. No line of stock that I gave is ignored without a word.
 
 ## Other rules that a user would notice
 - The offset is an angle, and a spoke's angle is measured at the axle.

@@ -25,8 +25,11 @@ The patterns are geometry only. None is strength-tested, and spoke clearance isn
 | `--erd` | The effective rim diameter, from 100 to 1000. |
 | `--flange-diameter` | Through the holes' centres, from 10 up to the ERD less 50. |
 | `--flange-distance` | From the rim's centre line, from 0 to 200. |
-| `--stock` | A file that lists the spokes on the shelf. It needs the three sizes. |
+| `--stock` | One file that lists all the spokes on the shelf. It needs the three sizes. |
 | `--tolerance` | How far a stock length may be from a group's, from 0 to 5, ends included. The default is 1. It needs `--stock`. |
+
+If you repeat an option, its last value counts, and the earlier ones aren't looked at. But a second
+`--broken` adds to the first, and a second `--stock` is refused, even of the same file.
 
 Write an angle in degrees (`22.5deg`) or as a fraction of a turn (`1/16`, with no `deg`). Both are
 kept exactly. `--min-angle` and `--max-angle` read a bare number as degrees. The offset needs its

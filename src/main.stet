@@ -33,7 +33,8 @@ type PatternCount = Int where 1 <= it <= 100
 // of its FILE has a length and a count (250.5 12). Blank lines and lines that start
 // with # are skipped.
 // A LIST is rim hole numbers with commas between them (8,2), counting from 1 as the lacing
-// table does. A second --broken adds to the first.
+// table does. A second --broken adds to the first, and a second --stock is refused. If
+// any other option is repeated, its last value counts.
 data Options {
   hub: HubHoles,  // holes in the hub, on both flanges together
   rim: RimHoles,  // holes in the rim, without the valve's
@@ -47,7 +48,7 @@ data Options {
   erd: Erd?,                         // the effective rim diameter (100 to 1000)
   flange_diameter: ByFlange?,        // through the holes' centres (10 up to the ERD less 50)
   flange_distance: FlangeDistance?,  // from the rim's centre line (0 to 200)
-  stock: Text?,                      // the spokes on the shelf
+  stock: Text?,                      // the spokes on the shelf, all in one file
   // how far a stock length may be from a group's (0 to 5) (1 by default)
   tolerance: Tolerance?,
 }
@@ -186,10 +187,13 @@ fn print(text: Str) -> u8 {
   0
 }
 
+// Whether the word gives this option, with its value joined to it or not.
+fn is_option(word: Str, option: Str) -> Bool { word == option or word.starts_with("{option}=") }
+
 // Whether a word that `is_stray` follows the option's value, as in `--offset 25 mm`.
 fn has_loose_word(words: [Str], option: Str, is_stray: fn(Str) -> Bool) -> Bool {
   for at, word in words {
-    if word != option and not word.starts_with("{option}=") { continue }
+    if not is_option(word, option) { continue }
     after_value = words.get(if word == option { at + 2 } else { at + 1 })
     if after_value is some(next) and is_stray(next) { return true }
   }
@@ -233,6 +237,13 @@ fn main() -> u8 {
   arguments = Env.args()
   words = arguments.map(argument => argument[..])
   options = cli.parse<Options>("lace", words) catch e { return explain(e, words) }
+
+  // The parser keeps only the last one. A List would keep them all, but the help would then say
+  // that the option can be repeated.
+  if words.count(word => is_option(word, "--stock")) > 1 {
+    return refuse("--stock can be given only once: put all the stock in one file")
+  }
+
   missing = options.missing()
   if not missing.is_empty() {
     return refuse("the options given also need {system.unquoted_line(missing.join(", "))}")

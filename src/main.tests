@@ -471,12 +471,12 @@ test "a stock needs the sizes, and a tolerance needs a stock" with scenarios {
   })
 }
 
-test "the stock's name may be joined to its option, and the last one counts" with scenarios {
+test "the stock's name may be joined to its option" with scenarios {
   with_tool(() => {
     write_file("empty.txt", "")
     write_file("stock.txt", "249 24\n")
-    expect run_command("{one_angle} {measured} --stock empty.txt --stock=stock.txt").exit_code == 0
-    expect run_command("{one_angle} {measured} --stock=stock.txt --stock empty.txt").exit_code == 1
+    expect run_command("{one_angle} {measured} --stock=stock.txt").exit_code == 0
+    expect run_command("{one_angle} {measured} --stock=empty.txt").exit_code == 1
     expect_refusal("{one_angle} {measured} --stock=", "--stock")
   })
 }
@@ -518,6 +518,20 @@ test "all the stock that's given counts, or else it's refused" (options: StockOp
     } else {
       expect_refusal(arguments, one_stock_only)
     }
+  })
+}
+
+test "of any other repeated option but --broken, the last value counts" with scenarios {
+  earlier = each(
+    "--hub 24 --rim 36 --offset 0 --min-angle 0 --max-angle 10 --patterns 2",
+    "--erd 600 --flange-diameter 90 --flange-distance 32,5 --tolerance 0",
+  )
+
+  question = "{usual_angles} --offset 10deg --patterns 1 {measured} --tolerance 2"
+  with_tool(() => {
+    once = run_with_stock(question, "250 12\n252 12\n")
+    expect once.exit_code == 0
+    expect run_with_stock("{earlier} {question}", "250 12\n252 12\n") == once
   })
 }
 
