@@ -535,6 +535,16 @@ test "of any other repeated option but --broken, the last value counts" with sce
   })
 }
 
+test "a stock's lines may end in a bare carriage return" with scenarios {
+  question = "{usual_angles} {measured}"
+  with_tool(() => {
+    expect run_with_stock(question, "# top\r250 12\r252 12\r").stdout
+      .contains("Take from stock: 12 of 250 mm, 12 of 252 mm\n")
+    write_file("stock.txt", "# top\r250 12\r\n\r# bottom\n252 twelve\r")
+    expect_refusal("{question} --stock stock.txt", "line 5 ")
+  })
+}
+
 test "a stock file that's missing, too large or has a bad line is refused" with scenarios {
   with_tool(() => {
     arguments = "{one_angle} {measured} --stock stock.txt"
