@@ -39,6 +39,42 @@ test "the first bad line is reported, counting those that are skipped" {
   expect stocked("# bin 1\n\n247 12\n{bad}\nworse") fails BadLine { number: 4 }
 }
 
+table Line | text: Str    | spokes: Int = 0 {
+  short    | "250 12"     | 12
+  long     | " 252mm\t7 " | 7
+  comment  | "# 250 99"
+  blank    | " "
+  empty    | ""
+  bad      | "250"
+}
+
+table LineEnd | text: Str {
+  lf          | "\n"
+  cr          | "\r"
+  cr_lf       | "\r\n"
+}
+
+test "every line counts or is reported by its number, however the lines end" (
+  ended: List<(Line, LineEnd)>,
+  last: Line,
+) {
+  var text = "", lines = List<Line>()
+  for (line, end) in ended {
+    // This line feed only completes the end of the line before.
+    completes_end = text.ends_with("\r") and line == :empty and end == :lf
+    if not completes_end { lines.push(line) }
+    text.add("{line.text}{end.text}")
+  }
+
+  text.add(last.text)
+  lines.push(last)
+  if lines.find(:bad) is some(index) {
+    expect stocked(text) fails BadLine { number: index + 1 }
+  } else {
+    expect stocked(text).bins.sum(bin => bin.count) == lines.sum(line => line.spokes)
+  }
+}
+
 fn serving(tolerance: Int, tenths: Int) -> Text {
   stock = stocked("251.1 1\n248.9 1\n250 1\n251 1\n249 1", tolerance)
   (first, end) = stock.serving(Millimetres { tenths })
