@@ -95,7 +95,8 @@ a fractional cross number.
 
 Add `--stock shelf.txt`. The file has 100,000 bytes at most, and is never changed. Each line has a
 length (1 to 1000), blanks, and a count (0 to 100000). Blank lines and lines that start with `#` are
-skipped, and repeated lengths add up.
+skipped, and repeated lengths add up. A line ends at a line feed, a carriage return, or a carriage
+return and line feed together, and a file may mix them.
 
     # top shelf
     250 12

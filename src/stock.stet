@@ -18,7 +18,8 @@ pub fn Stock.new(text: Str, tolerance: Tolerance) -> Stock {
   claim if succeeds { result.tolerance == tolerance }
 
   var counts = Map<Millimetres, Int>()
-  for index, line in text.lines() {
+  with_line_feeds = text.replace("\r\n", "\n").replace("\r", "\n")
+  for index, line in with_line_feeds.lines() {
     if line.is_blank() or line.trim_start().starts_with("#") { continue }
     bin = read_bin(line) else fail BadLine { number: index + 1 }
     counts.get_or_insert(bin.length, 0) += bin.count
