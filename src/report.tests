@@ -10,10 +10,11 @@ test "a search that stopped early is never passed off as complete" {
   expect not patterns(wheel, limits, Findings { best, missed: :nothing }).contains("stopped early")
   expect patterns(wheel, limits, Findings { best, missed: :more_even })
     .contains("may have missed a more even one")
-  expect patterns(wheel, limits, Findings { best, missed: :more_spokes })
-    .contains("may have missed a pattern with more spokes")
+  expect patterns(wheel, limits, Findings { best, missed: :more_spokes }).contains(
+    "\nThe search stopped early, and may have missed a pattern with more spokes. Narrower angle limits may find more.\n"
+  )
   expect why_none(wheel, limits, search.find(wheel, limits, 1, allowed: 1))
-    == "the search stopped early, before it had found a pattern"
+    == "the search stopped early, before it had found a pattern. Narrower angle limits may find more."
 }
 
 fn stock_answer(
@@ -35,7 +36,7 @@ fn stock_answer(
 
 test "nor does it say that a stock builds nothing, or that no pattern at all has more spokes" {
   expect stock_answer([], :more_spokes, 32, :nothing)
-    == "the search stopped early, before it had found a pattern for this stock. Without --stock, this wheel takes 32 spokes."
+    == "the search stopped early, before it had found a pattern for this stock. Without --stock, this wheel takes 32 spokes. Narrower angle limits may find more."
 
   wheel = Wheel { hub_holes: 36, rim_holes: 32, offset: Turn(1, 36) }
   best = search.find(wheel, Limits { least: Turn(1, 9), most: Turn(2, 9) }, 1).best

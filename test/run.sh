@@ -40,6 +40,13 @@ expect_text out 'The search stopped early'
 expect_exit 0 "$PROGRAM" --hub 48 --rim 36 --min-angle 30 --max-angle 60 --broken 2,34
 expect_text out 'Pattern 1: 32 spokes'
 
+# This search stops before it finds the 40 spokes that fit, and its advice leads to them.
+lace_48() { "$PROGRAM" --hub 48 --rim 48 --offset 1/32 --broken 25,33,37 "$@"; }
+expect_exit 0 lace_48 --min-angle 25 --max-angle 60
+expect_text out 'a pattern with more spokes. Narrower angle limits may find more.'
+expect_exit 0 lace_48 --min-angle 30 --max-angle 45
+expect_text out 'Pattern 1: 40 spokes'
+
 expect_exit 0 "$PROGRAM" --help
 expect_text out '--broken LIST'
 expect_text out usage
