@@ -48,6 +48,35 @@ test "nor does it say that a stock builds nothing, or that no pattern at all has
   )
 }
 
+test "every answer that may have lost spokes ends its warning with what to try, and no other" {
+  wheel = Wheel {
+    hub_holes: 12,
+    rim_holes: 18,
+    offset: Turn(1, 12),
+    broken: List.filled(each(0, 1), 4),
+  }
+
+  limits = Limits { least: Turn(1, 9), most: Turn(2, 9) }
+  found = search.find(wheel, limits, 1).best
+  missed = each(Missed.all)
+  shelf = Stocked {
+    tolerance: Millimetres { tenths: 10 },
+    spokes_without: each(0, 12),
+    missed_without: missed,
+  }
+
+  findings = Findings { best: [], missed, stocked: if each(false, true) { shelf } else { none } }
+  for answer in [
+    why_none(wheel, limits, findings),
+    patterns(wheel, limits, Findings { ..findings, best: found }),
+  ] {
+    advised =
+      answer.lines().filter(line => line.ends_with(". Narrower angle limits may find more."))
+    expect advised.size == if missed == :more_spokes { 1 } else { 0 }
+    expect advised.all(line => line.contains("search stopped early"))
+  }
+}
+
 test "the heading lists the broken holes in rising order, just after the rim" {
   wheel = Wheel { hub_holes: 24, rim_holes: 36, offset: Turn(1, 24), broken: [9, 0, 35] }
   expect question(wheel, Limits { least: Turn(1, 9), most: Turn(2, 9) })
