@@ -38,7 +38,7 @@ None.
   duplicates apply among those. With unlike flanges, a pattern may be buildable only one way round.
 - With `--broken`, only patterns that leave those holes empty count, in the same way. The hub may sit
   at any position in the rim, so which hole I call number 1 doesn't change how good the best patterns
-  are.
+  are. But if the search stops early, that choice can change which it finds, and their number of spokes.
 - If the search without `--broken` doesn't stop early, and its whole list leaves those holes empty, the
   same lacings are listed. That holds with a stock too.
 - A broken hole counts as an empty one for Gap and for the note on spacing. The shared symmetry
@@ -74,3 +74,5 @@ None.
   for real parts, and about half a minute's for the largest.
   With `--stock` it does at most about twice that, and if it stops early, it never says that nothing can
   be built. `--broken` can double either again, since the search without it comes first.
+- If it may have missed more spokes, or stopped before it had found a pattern, the message ends by
+  suggesting narrower angle limits. That comes after any sentence about `--stock` in the same message.

@@ -57,6 +57,17 @@ It exits with 0 if it printed patterns, 1 if it found none (and says why), 2 for
 command line or a stock file that's unreadable or has a bad line, and 3 if the output couldn't be
 written.
 
+## If the search stops early
+
+The search does a fixed amount of work at most, and says so if it stops early. If it may have missed a
+pattern with more spokes, try narrower angle limits. Spokes can be lost on 48-hole parts too, and not
+only on huge wheels:
+
+    out/lace --hub 48 --rim 48 --offset 1/32 --min-angle 25 --max-angle 60 --broken 25,33,37
+
+That lists 36 spokes, and angles of 30 to 45 find 40. With broken holes, it can also help to number the
+rim from another hole.
+
 ## Broken rim holes
 
     out/lace --hub 24 --rim 36 --min-angle 40 --max-angle 80 --broken 8,2

@@ -27,6 +27,8 @@ const key = """
 
   """
 
+const advice = "Narrower angle limits may find more."
+
 pub fn patterns(wheel: Wheel, limits: Limits, findings: Findings, sizes: Sizes? = none) -> Text {
   var heading = question(wheel, limits)
   if sizes is some(given) { heading.add(size_lines(given)) }
@@ -38,8 +40,9 @@ pub fn patterns(wheel: Wheel, limits: Limits, findings: Findings, sizes: Sizes? 
     :more_even => sections.push(
       "{no_pattern(findings)} has more spokes, but the search stopped early and may have missed a more even one.\n"
     )
-    :more_spokes =>
-      sections.push("The search stopped early, and may have missed a pattern with more spokes.\n")
+    :more_spokes => sections.push(
+      "The search stopped early, and may have missed a pattern with more spokes. {advice}\n"
+    )
   }
 
   if findings.stocked is some(stocked) and stocked.spokes_without > findings.most_spokes() {
@@ -172,15 +175,14 @@ pub fn why_none(wheel: Wheel, limits: Limits, findings: Findings) -> Text {
 
 fn why_none_found(limits: Limits, findings: Findings) -> Text {
   if findings.stocked is some(stocked) and stocked.spokes_without > 0 {
-    reason = if findings.missed == :more_spokes {
-      "the search stopped early, before it had found a pattern for this stock"
+    without = without_stock(stocked)
+    if findings.missed == :more_spokes {
+      "the search stopped early, before it had found a pattern for this stock. {without} {advice}"
     } else {
-      "no pattern can be built from this stock"
+      "no pattern can be built from this stock. {without}"
     }
-
-    "{reason}. {without_stock(stocked)}"
   } else if findings.missed == :more_spokes {
-    "the search stopped early, before it had found a pattern"
+    "the search stopped early, before it had found a pattern. {advice}"
   } else {
     "no pattern has all its spokes from {limits.least.describe()} to {limits.most.describe()}"
   }

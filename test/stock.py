@@ -92,11 +92,12 @@ def lace(question, sizes, lines, tolerance):
     for text in re.split(r"^Pattern \d+: ", stocked.stdout, flags=re.M)[1:]:
         check_pattern(text, sizes, stock, tolerance)
 
-    sentence = f"Without --stock, this wheel takes {most_spokes(plain.stdout)} spokes.\n"
+    sentence = f"Without --stock, this wheel takes {most_spokes(plain.stdout)} spokes."
     if not stocked.stdout:
-        assert stocked.stderr.endswith(sentence)
+        advice = " Narrower angle limits may find more." if "stopped early" in stocked.stderr else ""
+        assert stocked.stderr.endswith(f"{sentence}{advice}\n")
     elif most_spokes(stocked.stdout) < most_spokes(plain.stdout):
-        assert f"\n\n{sentence}\nPattern  " in stocked.stdout
+        assert f"\n\n{sentence}\n\nPattern  " in stocked.stdout
     else:
         assert "Without --stock" not in stocked.stdout
     return stocked.stdout, plain.stdout
