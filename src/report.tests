@@ -1,6 +1,10 @@
+import ./buildable
 import ./effort { Missed }
 import ./millimetres { Millimetres }
 import ./search
+import ./sizes { sized }
+import ./stock { stocked }
+import ./supply { Supply }
 import ./turn { Turn }
 
 test "a search that stopped early is never passed off as complete" {
@@ -75,6 +79,20 @@ test "every answer that may have lost spokes ends its warning with what to try, 
     expect advised.size == if missed == :more_spokes { 1 } else { 0 }
     expect advised.all(line => line.contains("search stopped early"))
   }
+}
+
+fn supply_of(text: Str) -> Supply {
+  Supply { sizes: sized(530, "50", "30"), stock: stocked(text) }
+}
+
+// The stock is soon seen to build nothing, and it's the search without it that stops early.
+test "a useless stock doesn't hide that the search around broken holes stopped early" {
+  wheel = Wheel { hub_holes: 36, rim_holes: 24, offset: Turn(1, 36), broken: [0, 1, 4, 7, 9] }
+  limits = Limits { least: Turn(1, 9), most: Turn(2, 9) }
+  expect not search.find(wheel, limits, 3).best.is_empty()
+  findings = buildable.find(wheel, limits, 3, supply_of(""), allowed: 2048)
+  expect why_none(wheel, limits, findings)
+    == "with the broken holes left empty, the search stopped early, before it had found a pattern. Narrower angle limits may find more."
 }
 
 test "the heading lists the broken holes in rising order, just after the rim" {
