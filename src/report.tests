@@ -6,6 +6,7 @@ import ./sizes { sized }
 import ./stock { stocked }
 import ./supply { Supply }
 import ./turn { Turn }
+import ./wheel { Hole }
 
 test "a search that stopped early is never passed off as complete" {
   wheel = Wheel { hub_holes: 36, rim_holes: 32, offset: Turn(1, 36) }
@@ -93,6 +94,34 @@ test "a useless stock doesn't hide that the search around broken holes stopped e
   findings = buildable.find(wheel, limits, 3, supply_of(""), allowed: 2048)
   expect why_none(wheel, limits, findings)
     == "with the broken holes left empty, the search stopped early, before it had found a pattern. Narrower angle limits may find more."
+}
+
+type SmallHole = Int where 0 <= it < 24
+type FewHoles = List<SmallHole> where it.size <= 6
+
+test "whatever the effort, a refusal is true or says that the search stopped early" (
+  broken: FewHoles,
+) {
+  wheel = Wheel {
+    hub_holes: 36,
+    rim_holes: 24,
+    offset: Turn(1, 36),
+    broken: broken.map(hole => Hole(hole)),
+  }
+
+  limits = Limits { least: Turn(1, 9), most: Turn(2, 9) }
+  has_pattern = not search.find(wheel, limits, 1).best.is_empty()
+  for supply in ["", "250 4", "248 12\n254 12"].map(text => supply_of(text)) {
+    can_build = not buildable.find(wheel, limits, 1, supply).best.is_empty()
+    for doublings in 0..16 {
+      findings = buildable.find(wheel, limits, 1, supply, allowed: 1 << doublings)
+      if not findings.best.is_empty() { continue }
+      message = why_none(wheel, limits, findings)
+      if message.contains("stopped early") { continue }
+      expect not can_build
+      expect message.contains("no pattern has all its spokes") == not has_pattern
+    }
+  }
 }
 
 test "the heading lists the broken holes in rising order, just after the rim" {
