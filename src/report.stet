@@ -181,7 +181,7 @@ fn why_none_found(limits: Limits, findings: Findings) -> Text {
     } else {
       "no pattern can be built from this stock. {without}"
     }
-  } else if findings.missed == :more_spokes {
+  } else if findings.missed == :more_spokes or findings.stocked?.missed_without == :more_spokes {
     "the search stopped early, before it had found a pattern. {advice}"
   } else {
     "no pattern has all its spokes from {limits.least.describe()} to {limits.most.describe()}"
