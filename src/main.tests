@@ -615,6 +615,36 @@ test "the hub is turned in the rim, so that a broken hole is one of the empty on
   })
 }
 
+const lengths_32_16: [u8] = embed "../test/expected/lengths-hub-32-rim-16.txt"
+const broken_12_16: [u8] = embed "../test/expected/broken-hub-12-rim-16.txt"
+
+const other_way_round = "Note: the hub can go in the other way round, which swaps the flanges' jobs but may need other spoke lengths."
+const half_radial = "--hub 32 --rim 16 --min-angle 0 --max-angle 20 --erd 530 --flange-distance 30"
+
+test "with one radial flange, a note says that the hub can go in the other way round"
+    with scenarios {
+  expect_answer("{half_radial} --flange-diameter 90,45", lengths_32_16)
+}
+
+test "that note directly follows the flange's, on a staggered rim with a broken hole too"
+    with scenarios {
+  expect_answer(
+    "--hub 12 --rim 16 --staggered --min-angle 0 --max-angle 15 --patterns 1 --broken 3",
+    broken_12_16,
+  )
+}
+
+test "the lengths for the other way round come from swapping the sizes" with scenarios {
+  with_tool(() => {
+    swapped = run_command("{half_radial} --flange-diameter 45,90").stdout
+    expect swapped.contains(" 243.1  1 3 5 ") and swapped.contains(" 221.9  2 4 6 ")
+    expect run_with_stock("{half_radial} --flange-diameter 90,45", "222 8\n243 8\n").stdout
+      .contains(
+        "every right spoke is radial, so that flange can't drive or brake the rim.\n{other_way_round}\n"
+      )
+  })
+}
+
 test "anything but a list of the rim's holes is refused" with scenarios {
   with_tool(() => {
     for list in [" 0", " 2,37", " 2,,8", " 2,", " -1", " 8 2", " 8 ,2", "=", "", " 37 --broken 2"] {
