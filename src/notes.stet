@@ -3,7 +3,12 @@ import ./pattern { Pattern }
 import ./turn { Turn }
 import ./wheel { Flange, Spoke }
 
-pub type Note = radial(Flange) | nearly_radial(Flange) | quarter_turn | wide_spacing(Turn)
+pub type Note =
+  | radial(Flange)
+  | nearly_radial(Flange)
+  | reversible
+  | quarter_turn
+  | wide_spacing(Turn)
 
 pub Note is Shown {
   fn text(self) -> Text {
@@ -11,6 +16,7 @@ pub Note is Shown {
       :radial(flange) =>
         "every {flange.name} spoke is radial, so that flange can't drive or brake the rim."
       :nearly_radial(flange) => "every {flange.name} spoke is less than 10 deg from radial, so that flange can barely drive or brake the rim."
+      :reversible => "the hub can go in the other way round, which swaps the flanges' jobs but may need other spoke lengths."
       :quarter_turn => "spokes at a quarter turn or more run back over their flange."
       :wide_spacing(widest) => "neighbouring spokes are up to {widest.describe()} apart, and nothing holds the rim between them."
     }
@@ -24,6 +30,12 @@ pub fn notes_on(pattern: Pattern) -> List<Note> {
   claim every flange: Flange {
     result.has(:nearly_radial(flange))
       == (is_under(pattern, flange, 10) and not is_radial(pattern, flange))
+  }
+
+  // If just one flange is radial or nearly so, the next note says that the hub can be reversed.
+  claim result.has(:reversible) == (is_under(pattern, :left, 10) != is_under(pattern, :right, 10))
+  claim every at, note in result {
+    if note is :reversible { at > 0 and result[at - 1] is :radial(_) | :nearly_radial(_) }
   }
 
   claim result.has(:quarter_turn)

@@ -109,6 +109,11 @@ def check_notes(text, spokes, rim):
                 f"every {flange} spoke is less than 10 deg from radial,"
                 " so that flange can barely drive or brake the rim."
             )
+    if len(due) == 1:
+        due.append(
+            "the hub can go in the other way round,"
+            " which swaps the flanges' jobs but may need other spoke lengths."
+        )
     if any(abs(spoke.angle) >= Fraction(1, 4) for spoke in spokes):
         due.append("spokes at a quarter turn or more run back over their flange.")
 
