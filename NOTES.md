@@ -66,6 +66,8 @@ None.
 - A note never changes which patterns are listed, or their order. A pattern's notes are, in order:
   - For the left flange and then the right, that it's radial if every spoke is. Otherwise, that it's
     nearly radial if every spoke is at less than 10 degrees.
+  - That the hub can go in the other way round, if exactly one flange has one of those two notes. That's
+    with or without sizes, a stock, broken holes or a staggered rim.
   - That a spoke is at a quarter turn or more.
   - The widest angle between spokes that are neighbours on the rim, if it's more than 1/8 turn. They
     may be of either flange, or on each side of hole 1, and no hole between them need be empty.

@@ -53,6 +53,12 @@ A pattern gets a note if a flange is radial or nearly so (every spoke under 10 d
 is at a quarter turn or more, or if neighbouring spokes are more than 1/8 turn apart on the rim. It's
 still listed, for you to judge, and a pattern with no note isn't known to be sound.
 
+If just one flange is radial or nearly so, another note says that the hub can go in the other way
+round. The same lacing table then works with the hub turned end for end, which gives that flange's job
+to the other. To get the spoke lengths for that, call the other flange left, and swap each pair of
+sizes, so that `--flange-diameter 90,45` becomes `45,90`. With `--stock` the list may change, since
+your stock has to have those lengths.
+
 It exits with 0 if it printed patterns, 1 if it found none (and says why), 2 for a mistake in the
 command line or a stock file that's unreadable or has a bad line, and 3 if the output couldn't be
 written.
@@ -164,7 +170,8 @@ these rules would stop the program, and it's proved that the check can't miss on
   any other is read just as a flange diameter is. The message, and that the other sizes refuse a
   decimal comma, are only tested.
 - A pattern gets each note exactly when that note's rule says so, without rounding, and the note on
-  spacing has exactly the widest angle. The notes' order and wording are only tested.
+  spacing has exactly the widest angle. The note on reversing the hub comes directly after the flange's.
+  The rest of the notes' order, and their wording, are only tested.
 
 **Only tested:**
 - That the patterns listed are the best, that there's none when it says so, that a tie goes to the

@@ -46,12 +46,10 @@ pub fn notes_on(pattern: Pattern) -> List<Note> {
     if note is :wide_spacing(angle) { is_widest_spacing(pattern, angle) }
   }
 
-  [
-    flange_note(pattern, :left),
-    flange_note(pattern, :right),
-    quarter_turn_note(pattern),
-    spacing_note(pattern),
-  ].filter_map(note => note)
+  (left, right) = (flange_note(pattern, :left), flange_note(pattern, :right))
+  reversible: Note? = if (left is none) != (right is none) { :reversible } else { none }
+  notes = [left, right, reversible, quarter_turn_note(pattern), spacing_note(pattern)]
+  notes.filter_map(note => note)
 }
 
 spec fn is_radial(pattern: Pattern, flange: Flange) -> Bool {
