@@ -361,6 +361,12 @@ test "a distance with a decimal comma is refused, and shown both ways" with scen
   })
 }
 
+const distances_36_24: [u8] = embed "../test/expected/distances-hub-36-rim-24.txt"
+
+test "the pair that the refusal shows gives each flange its own lengths" with scenarios {
+  expect_answer("{with_sizes("530", "50", "32mm,5mm")} --patterns 1", distances_36_24)
+}
+
 test "any other pair of distances is the left's and the right's" with scenarios {
   (distance, read) = each(
     ("32mm,5mm", "left 32 mm, right 5 mm"),
@@ -535,11 +541,13 @@ test "of any other repeated option but --broken, the last value counts" with sce
   })
 }
 
+const line_ends_36_24: [u8] = embed "../test/expected/line-ends-hub-36-rim-24.txt"
+
 test "a stock's lines may end in a bare carriage return" with scenarios {
   question = "{usual_angles} {measured}"
   with_tool(() => {
-    expect run_with_stock(question, "# top\r250 12\r252 12\r").stdout
-      .contains("Take from stock: 12 of 250 mm, 12 of 252 mm\n")
+    expect run_with_stock("{question} --patterns 1", "# top\r250 12\r252 12\r")
+      == CommandResult { stdout: line_ends_36_24.utf8_lossy() }
     write_file("stock.txt", "# top\r250 12\r\n\r# bottom\n252 twelve\r")
     expect_refusal("{question} --stock stock.txt", "line 5 ")
   })
