@@ -188,7 +188,8 @@ these rules would stop the program, and it's proved that the check can't miss on
 - That a stock which can build everything changes no lacing, and nor do broken holes that the list
   leaves empty already.
 - That a search which stops early says what it may have missed. This is compared with the same model.
-  It can happen on ordinary parts, with wide limits or a long list.
+  It can happen on ordinary parts, with wide limits or a long list. Its advice to narrow the limits is
+  tested too, but following it needn't find more.
 - That the search's time is bounded, on wheels of up to 480 holes, and that sharing out a stock stops
   when its effort runs out. That a stock at most doubles the longest time was only measured by hand,
   and so was the time with broken holes.
@@ -197,5 +198,6 @@ these rules would stop the program, and it's proved that the check can't miss on
   numbers, and that equal tensions would neither pull the hub aside nor wind it up.
 - Spoke lengths and the stock file. Another script rechecks the lengths, the stock that's taken and the
   sentence about `--stock`, on wheels of up to 1,000 holes.
+- That no line of stock is ignored without a word, on drawn mixes of line ends and of `--stock` options.
 - That the help and the patterns exit with 3 when the disk is full.
 - That every answer has its caution, and that none calls a pattern strength-tested.

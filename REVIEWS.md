@@ -1,5 +1,7 @@
 # Reviews
 
+The owner has settled the four questions below. README.md and NOTES.md have today's rules.
+
 ## 2027-01-09, at f31475a
 
 **No bug found.**
