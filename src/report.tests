@@ -99,8 +99,15 @@ test "a useless stock doesn't hide that the search around broken holes stopped e
 type SmallHole = Int where 0 <= it < 24
 type FewHoles = List<SmallHole> where it.size <= 6
 
+table Shelf | text: Str {
+  empty     | ""
+  short     | "250 4"
+  full      | "248 12\n254 12"
+}
+
 test "whatever the effort, a refusal is true or says that the search stopped early" (
   broken: FewHoles,
+  shelf: Shelf,
 ) {
   wheel = Wheel {
     hub_holes: 36,
@@ -111,16 +118,15 @@ test "whatever the effort, a refusal is true or says that the search stopped ear
 
   limits = Limits { least: Turn(1, 9), most: Turn(2, 9) }
   has_pattern = not search.find(wheel, limits, 1).best.is_empty()
-  for supply in ["", "250 4", "248 12\n254 12"].map(text => supply_of(text)) {
-    can_build = not buildable.find(wheel, limits, 1, supply).best.is_empty()
-    for doublings in 0..16 {
-      findings = buildable.find(wheel, limits, 1, supply, allowed: 1 << doublings)
-      if not findings.best.is_empty() { continue }
-      message = why_none(wheel, limits, findings)
-      if message.contains("stopped early") { continue }
-      expect not can_build
-      expect message.contains("no pattern has all its spokes") == not has_pattern
-    }
+  supply = supply_of(shelf.text)
+  can_build = not buildable.find(wheel, limits, 1, supply).best.is_empty()
+  for doublings in 0..16 {
+    findings = buildable.find(wheel, limits, 1, supply, allowed: 1 << doublings)
+    if not findings.best.is_empty() { continue }
+    message = why_none(wheel, limits, findings)
+    if message.contains("stopped early") { continue }
+    expect not can_build
+    expect message.contains("no pattern has all its spokes") == not has_pattern
   }
 }
 
