@@ -166,9 +166,9 @@ these rules would stop the program, and it's proved that the check can't miss on
   range of angles. Working out those five figures is only tested.
 - An offset other than zero is accepted only with `deg` or as a fraction, and the wheel gets the offset
   that was read.
-- A flange distance that's digits, a comma and one digit, with or without `mm`, is never accepted, and
-  any other is read just as a flange diameter is. The message, and that the other sizes refuse a
-  decimal comma, are only tested.
+- A flange distance that's digits, a comma and one digit, with or without `mm`, is never read as a size
+  or a pair. Any other is read just as a flange diameter is. The message, and that the other sizes
+  refuse a decimal comma, are only tested.
 - A pattern gets each note exactly when that note's rule says so, without rounding, and the note on
   spacing has exactly the widest angle. The note on reversing the hub comes directly after the flange's.
   The rest of the notes' order, and their wording, are only tested.
