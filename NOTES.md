@@ -22,59 +22,48 @@ None.
 15. No line of stock that I gave is ignored without a word.
 
 ## Other rules that a user would notice
-- The offset is an angle, and a spoke's angle is measured at the axle.
-- A rim is centre-drilled unless `--staggered` is given, and the heading says which was assumed.
-- Holes may stay empty in both parts.
+
+### The parts and the angles
 - A part has at most 1,000 holes, which is far beyond any real wheel. A hub's count is even, and so is
   a staggered rim's. The two counts may be equal.
 - The offset is less than the angle between a flange's holes. A spoke angle is less than half a turn.
-- An angle in degrees has at most 16 decimals. A longer one is refused, and not rounded.
-- An offset is never rounded. If it allows no exact balance, the message gives the step that it has to
-  be a multiple of.
-- A pattern may repeat by any common divisor of a flange's hole count and the rim's, and not only the
-  greatest. On a staggered rim, it's the count of one side's holes.
-- A radial spoke needs no partner. It's allowed only if `--min-angle` is 0.
-- With `--stock`, only patterns that can be built count, so the rules below on most spokes, order and
-  duplicates apply among those. With unlike flanges, a pattern may be buildable only one way round.
-- With `--broken`, only patterns that leave those holes empty count, in the same way. The hub may sit
-  at any position in the rim, so which hole I call number 1 doesn't change how good the best patterns
-  are. But if the search stops early, that choice can change which it finds, and their number of spokes.
-- If the search without `--broken` doesn't stop early, and its whole list leaves those holes empty, the
-  same lacings are listed. That holds with a stock too.
-- A broken hole counts as an empty one for Gap and for the note on spacing. The shared symmetry
-  ignores it.
+- An angle is never rounded. One in degrees with more than 16 decimals is refused. If an offset allows
+  no exact balance, the message gives the step that it has to be a multiple of.
 - A hole number in `--broken` is digits alone, with no sign or blanks. Leading zeros are allowed.
-- The message that there's no pattern speaks of the broken holes only if they may be the cause.
-  Otherwise it's the one without `--broken`.
-- Only the patterns with the most spokes are listed, however few that is.
-- They're ordered by the shortest run of empty rim holes, then the fewest neighbours that go to the
-  same flange, the fewest that lean the same way, the narrowest range of angles, and the most repeats.
-- An all-radial pattern ranks like any other, since many push-rim wheels are radial.
+
+### Which patterns are listed
+- A pattern may repeat by any common divisor of a flange's hole count and the rim's, and not only the
+  greatest. On a staggered rim, it's the count of one side's holes. Broken holes don't change that.
+- A radial spoke needs no partner, and an all-radial pattern ranks like any other, since many push-rim
+  wheels are radial.
+- Only the patterns with the most spokes are listed, however few that is. They're ordered by the
+  shortest run of empty rim holes, then the fewest neighbours that go to the same flange, the fewest
+  that lean the same way, the narrowest range of angles, and the most repeats. A broken hole counts as
+  an empty one.
 - Patterns that use the same set of spokes count as one, even with the flanges swapped.
+- Those rules apply among the patterns that the stock can build and that leave the broken holes empty.
+  With unlike flanges, a pattern may be buildable only one way round. The hub may sit at any position
+  in the rim, so if the search finishes, the best patterns are as good whichever hole I call number 1.
+- A stock or broken holes that rule out nothing on the list change none of its lacings. For broken
+  holes, that's only if the search without them didn't stop early. If the two would keep different
+  lacings that tie, the list without `--broken` is the one that's kept.
+- If there's no pattern even without the stock, the message is the one without it. The same goes for
+  the broken holes.
+
+### Stopping early
+- A search does a few seconds' work at most for real parts, and about half a minute's for the largest.
+  A stock can double that, and broken holes can double it again. If it stops early, the answer says
+  whether it may have missed more spokes or only a more even pattern, and never that nothing can be
+  built. If it may have missed more spokes, or had found no pattern, the message ends by suggesting
+  narrower angle limits, after any sentence about `--stock`.
+
+### Groups, lengths and notes
 - The two flanges never share a group, since a hub's sides can differ in size.
-- Sizes alone change nothing but the heading and the `Length mm` column. A length that's exactly
-  halfway between two tenths may be rounded either way.
-- L1 takes the nearest stock length that lets the rest be built, the shorter on a tie. Then the next
-  group does, down the table.
-- If the stock can build every pattern that's listed without it, the same lacings are listed. Where
-  this and the like rule for `--broken` pick different lacings that tie, the one for `--broken` wins.
-- If the same command without stock would list more spokes, the answer says how many. So does the
-  message that the stock builds nothing. If there's no pattern even without stock, the message is the
-  one without stock.
+- The sizes affect which patterns are listed only through a stock. A length that's exactly halfway
+  between two tenths may be rounded either way.
 - In the stock file, blanks are spaces or tabs, and may also begin or end a line, or come before a `#`.
   A comment can't follow a count. Skipped lines count toward a bad line's number.
-- A note never changes which patterns are listed, or their order. A pattern's notes are, in order:
-  - For the left flange and then the right, that it's radial if every spoke is. Otherwise, that it's
-    nearly radial if every spoke is at less than 10 degrees.
-  - That the hub can go in the other way round, if exactly one flange has one of those two notes. That's
-    with or without sizes, a stock, broken holes or a staggered rim.
-  - That a spoke is at a quarter turn or more.
-  - The widest angle between spokes that are neighbours on the rim, if it's more than 1/8 turn. They
-    may be of either flange, or on each side of hole 1, and no hole between them need be empty.
-- A search may stop early, so long as the answer says whether it may have missed more spokes, or only
-  a more even pattern. It does a fixed amount of work for each question at most: a few seconds' worth
-  for real parts, and about half a minute's for the largest.
-  With `--stock` it does at most about twice that, and if it stops early, it never says that nothing can
-  be built. `--broken` can double either again, since the search without it comes first.
-- If it may have missed more spokes, or stopped before it had found a pattern, the message ends by
-  suggesting narrower angle limits. That comes after any sentence about `--stock` in the same message.
+- A pattern's notes come in this order: the left flange's, the right's, reversing the hub, a quarter
+  turn, and spacing. A flange that's radial isn't also called nearly radial.
+- The note on spacing gives the widest angle between neighbouring spokes. They may be of either flange,
+  or on each side of hole 1, and no hole between them need be empty.
