@@ -127,8 +127,9 @@ test "a staggered rim keeps each flange to its own holes" with scenarios {
     printed = run_command("--hub 24 --rim 36 --staggered --min-angle 40 --max-angle 80").stdout
     expect printed.contains("36 holes, staggered (hole 1 has to face left)")
     expect printed.contains("Pattern 1: 24 spokes")
-    expect run_command("--hub 32 --rim 18 --staggered --min-angle 0 --max-angle 90").stderr
-      .contains("the rim's on each side (9)")
+    expect run_command("--hub 32 --rim 18 --staggered --min-angle 0 --max-angle 90") == no_pattern(
+      "no pattern can repeat, because a flange's hole count (16) and the rim's on each side (9) have no common divisor above 1"
+    )
     expect_refusal(
       "--hub 36 --rim 27 --staggered --min-angle 0 --max-angle 90",
       "an even number of holes",
@@ -141,10 +142,12 @@ test "says why there's no pattern" with scenarios {
     expect run_command("--hub 18 --rim 32 --min-angle 0 --max-angle 90") == no_pattern(
       "no pattern can repeat, because a flange's hole count (9) and the rim's (32) have no common divisor above 1"
     )
-    expect run_command("--hub 36 --rim 24 --offset 7deg --min-angle 0 --max-angle 90")
-      == no_pattern(
+    for angles in ["--min-angle 0 --max-angle 90", "--min-angle 40 --max-angle 80"] {
+      expect run_command("--hub 36 --rim 24 --offset 7deg {angles}") == no_pattern(
         "no pattern can balance both flanges, because the offset isn't a multiple of 1/144 turn (2.5 deg)"
       )
+    }
+
     expect run_command("--hub 36 --rim 36 --min-angle 56 --max-angle 59.9") == no_pattern(
       "no pattern has all its spokes from 7/45 turn (56 deg) to 599/3600 turn (59.9 deg)"
     )
@@ -433,11 +436,13 @@ test "with unlike flanges, a pattern is listed the way round that can be built" 
   })
 }
 
+const fewer_spokes_36_24: [u8] = embed "../test/expected/stock-fewer-spokes-hub-36-rim-24.txt"
+
 test "says how many spokes the wheel would take without the stock" with scenarios {
   with_tool(() => {
-    printed = run_with_stock("{usual_angles} {measured}", "246 12\n264 12\n").stdout
-    expect printed.contains("\n\nWithout --stock, this wheel takes 24 spokes.\n\nPattern  Spokes")
-    expect printed.contains("Pattern 1: 12 spokes") and not printed.contains("Pattern 2")
+    outcome = run_with_stock("{usual_angles} {measured}", "246 12\n264 12\n")
+    expect outcome == CommandResult { stdout: fewer_spokes_36_24.utf8_lossy() }
+    expect run_command("{usual_angles} {measured} --stock=stock.txt") == outcome
   })
 }
 
@@ -623,6 +628,15 @@ test "the hub is turned in the rim, so that a broken hole is one of the empty on
   })
 }
 
+const broken_16_24: [u8] = embed "../test/expected/broken-hub-16-rim-24.txt"
+
+test "a pattern is shifted by as few holes as will clear the broken one" with scenarios {
+  expect_answer(
+    "--hub 16 --rim 24 --min-angle 40 --max-angle 80 --patterns 1 --broken 1",
+    broken_16_24,
+  )
+}
+
 const lengths_32_16: [u8] = embed "../test/expected/lengths-hub-32-rim-16.txt"
 const broken_12_16: [u8] = embed "../test/expected/broken-hub-12-rim-16.txt"
 
@@ -659,6 +673,10 @@ test "anything but a list of the rim's holes is refused" with scenarios {
       expect_refusal("{roomy_rim} --broken{list}", "--broken")
     }
 
+    expect_refusal(
+      "{roomy_rim} --broken 8 2",
+      "--broken must be hole numbers from 1 to the rim's count, with commas between them (8,2)",
+    )
     expect run_command("{roomy_rim} --broken=1,36").exit_code == 0
   })
 }

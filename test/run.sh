@@ -36,6 +36,10 @@ expect_text err 'the output is incomplete'
 expect_exit 0 timeout 60 "$PROGRAM" --hub 360 --rim 360 --offset 0.5deg --min-angle 0 --max-angle 179
 expect_text out 'The search stopped early'
 
+# The effort is counted in steps, so a search always stops at the same place, with the same lacing.
+expect_exit 0 "$PROGRAM" --hub 48 --rim 40 --min-angle 0 --max-angle 120 --patterns 1
+diff "$(dirname "$0")/expected/early-stop-hub-48-rim-40.txt" out
+
 # The first shifts have room for 32 spokes and no way to lace them, and could take all the effort.
 expect_exit 0 "$PROGRAM" --hub 48 --rim 36 --min-angle 30 --max-angle 60 --broken 2,34
 expect_text out 'Pattern 1: 32 spokes'
