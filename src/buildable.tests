@@ -1,26 +1,14 @@
-import ./pattern { Pattern }
-import ./sizes { sized }
-import ./stock { stocked }
-import ./turn { Turn }
+import ./samples { crossed, lacings, supply_of, usual }
 
-fn usual(hub_holes: Int, rim_holes: Int) -> Wheel {
-  Wheel { hub_holes, rim_holes, offset: Turn(1, hub_holes) }
+fn everything() -> Supply {
+  supply_of(List.filled_by(40, index => "{235 + index} 1000\n").join(""))
 }
-
-fn crossed() -> Limits { Limits { least: Turn(1, 9), most: Turn(2, 9) } }
-
-fn supply_of(text: Str) -> Supply {
-  Supply { sizes: sized(530, "50", "30,20"), stock: stocked(text) }
-}
-
-fn lacings(findings: Findings) -> List<Pattern> { findings.best.map(found => found.pattern) }
 
 test "a stock that can build everything changes no lacing, even if the search stops early" {
-  everything = supply_of(List.filled_by(40, index => "{235 + index} 1000\n").join(""))
   wheel = usual(each(36, 40), each(24, 32, 36))
   allowed = each(60_000, 200_000, 10_000_000)
   without = search.find(wheel, crossed(), 3, allowed)
-  findings = find(wheel, crossed(), 3, everything, allowed)
+  findings = find(wheel, crossed(), 3, everything(), allowed)
   expect lacings(findings) == lacings(without) and findings.missed == without.missed
 }
 
@@ -46,9 +34,8 @@ test "a short stock doesn't send the search after more spokes than it has" {
 test "with broken holes, a stock is compared with the answer that has them too" {
   wheel = Wheel { ..usual(36, 24), broken: [4, 9] }
   without = sparing.find(wheel, crossed(), 3)
-  everything = supply_of(List.filled_by(40, index => "{235 + index} 1000\n").join(""))
   expect 0 < without.most_spokes() < 24
-  expect lacings(find(wheel, crossed(), 3, everything)) == lacings(without)
+  expect lacings(find(wheel, crossed(), 3, everything())) == lacings(without)
   expect find(wheel, crossed(), 3, supply_of(each("", "251 12"))).stocked?.spokes_without
     == without.most_spokes()
 }

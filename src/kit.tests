@@ -1,19 +1,8 @@
-import ./pattern { Limits }
+import ./samples { crossed, supply_of, usual }
 import ./search
-import ./sizes { sized }
-import ./stock { stocked }
-import ./turn { Turn }
-import ./wheel { Wheel }
 
 // It has 6 spokes of 250.3 mm and 6 of 254.0 on the left, and 12 of 251.1 on the right.
-fn sample() -> Pattern {
-  wheel = Wheel { hub_holes: 36, rim_holes: 24, offset: Turn(1, 36) }
-  search.find(wheel, Limits { least: Turn(1, 9), most: Turn(2, 9) }, 1).best[0].pattern
-}
-
-fn supply_of(text: Str) -> Supply {
-  Supply { sizes: sized(530, "50", "30,20"), stock: stocked(text) }
-}
+fn sample() -> Pattern { search.find(usual(36, 24), crossed(), 1).best[0].pattern }
 
 fn lengths_of(all: [Int]) -> List<Millimetres> { all.map(tenths => Millimetres { tenths }) }
 

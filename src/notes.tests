@@ -1,9 +1,9 @@
-import ./pattern { Limits }
-import ./wheel { Hole, Wheel }
+import ./samples { degrees, usual }
+import ./wheel { Hole }
 
 // Radial spokes at these rim holes and the opposite ones, on parts that both have 32 holes.
 fn radial(rim_holes: [Hole]) -> Pattern {
-  wheel = Wheel { hub_holes: 32, rim_holes: 32, offset: Turn(1, 32) }
+  wheel = usual(32, 32)
   sector = rim_holes.map(hole => Spoke {
     flange: Flange.all[hole % 2],
     hub_hole: hole / 2,
@@ -11,7 +11,7 @@ fn radial(rim_holes: [Hole]) -> Pattern {
   })
 
   spokes = sector + sector.map(spoke => wheel.next_sector(spoke, 2))
-  Pattern(wheel.mountings()[0], Limits { least: Turn(0, 1), most: Turn(0, 1) }, 2, spokes)
+  Pattern(wheel.mountings()[0], degrees(0, 0), 2, spokes)
 }
 
 test "the widest spacing may be anywhere, and the spokes in any order" {

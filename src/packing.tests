@@ -1,11 +1,11 @@
 import random
 import tasks
+import ./samples { stock_of }
 import ./shelf { Shelf }
-import ./stock { stocked }
 
 // Each group is a length in tenths, and a number of spokes.
 fn chosen(shelf: Shelf, groups: [(Int, Int)], allowed: Int = 1_000_000) -> List<Int>? {
-  stock = stocked(shelf.text(), shelf.tolerance)
+  stock = stock_of(shelf.text(), shelf.tolerance)
   needs = groups.map(((tenths, spokes)) => Need(stock, Millimetres { tenths }, spokes))
   var effort = Effort(allowed)
   lengths = try choose(stock, needs, edit effort)

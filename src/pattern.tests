@@ -1,3 +1,4 @@
+import ./samples { degrees, usual }
 import ./wheel { Hole }
 
 fn left(hub_hole: Hole, rim_hole: Hole) -> Spoke { Spoke { flange: :left, hub_hole, rim_hole } }
@@ -14,7 +15,7 @@ fn judge(
   least: Turn = Turn(0, 1),
   most: Turn = Turn(1, 4),
 ) -> Pattern {
-  wheel = Wheel { hub_holes: 8, rim_holes: 8, offset: Turn(1, 8) }
+  wheel = usual(8, 8)
   Pattern(wheel.mountings()[0], Limits { least, most }, repeats, spokes)
 }
 
@@ -57,16 +58,16 @@ test "both flanges take the same number of spokes" {
 }
 
 test "a staggered rim's holes only take spokes from their own side" {
-  wheel = Wheel { hub_holes: 8, rim_holes: 8, offset: Turn(1, 8), is_staggered: true }
-  limits = Limits { least: Turn(0, 1), most: Turn(1, 4) }
+  wheel = Wheel { ..usual(8, 8), is_staggered: true }
+  limits = degrees(0, 90)
   expect Pattern(wheel.mountings()[0], limits, 2, one_cross()) succeeds
   expect Pattern(wheel.mountings()[0], limits, 2, [each(left(0, 1), right(0, 2))]) fails :wrong_side
 }
 
 test "a broken hole takes no spoke, in any sector" {
   broken = each(0..8)
-  wheel = Wheel { hub_holes: 8, rim_holes: 8, offset: Turn(1, 8), broken: [1, broken] }
-  limits = Limits { least: Turn(0, 1), most: Turn(1, 4) }
+  wheel = Wheel { ..usual(8, 8), broken: [1, broken] }
+  limits = degrees(0, 90)
   radial = [left(0, 0), right(1, 3), left(2, 4), right(3, 7)]
   if broken is 0 | 3 | 4 | 7 {
     expect Pattern(wheel.mountings()[0], limits, 2, radial) fails :broken_hole

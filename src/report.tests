@@ -1,16 +1,13 @@
 import ./buildable
 import ./effort { Missed }
 import ./millimetres { Millimetres }
+import ./samples { crossed, supply_of, usual }
 import ./search
-import ./sizes { sized }
-import ./stock { stocked }
-import ./supply { Supply }
-import ./turn { Turn }
 import ./wheel { Hole }
 
 test "a search that stopped early is never passed off as complete" {
-  wheel = Wheel { hub_holes: 36, rim_holes: 32, offset: Turn(1, 36) }
-  limits = Limits { least: Turn(1, 9), most: Turn(2, 9) }
+  wheel = usual(36, 32)
+  limits = crossed()
   best = search.find(wheel, limits, 1).best
   expect not patterns(wheel, limits, Findings { best, missed: :nothing }).contains("stopped early")
   expect patterns(wheel, limits, Findings { best, missed: :more_even })
@@ -28,8 +25,8 @@ fn stock_answer(
   spokes_without: Int,
   missed_without: Missed,
 ) -> Text {
-  wheel = Wheel { hub_holes: 36, rim_holes: 32, offset: Turn(1, 36) }
-  limits = Limits { least: Turn(1, 9), most: Turn(2, 9) }
+  wheel = usual(36, 32)
+  limits = crossed()
   stocked = Stocked { tolerance: Millimetres { tenths: 10 }, spokes_without, missed_without }
   findings = Findings { best, missed, stocked }
   if findings.best.is_empty() {
@@ -43,8 +40,8 @@ test "nor does it say that a stock builds nothing, or that no pattern at all has
   expect stock_answer([], :more_spokes, 32, :nothing)
     == "the search stopped early, before it had found a pattern for this stock. Without --stock, this wheel takes 32 spokes. Narrower angle limits may find more."
 
-  wheel = Wheel { hub_holes: 36, rim_holes: 32, offset: Turn(1, 36) }
-  best = search.find(wheel, Limits { least: Turn(1, 9), most: Turn(2, 9) }, 1).best
+  wheel = usual(36, 32)
+  best = search.find(wheel, crossed(), 1).best
   of_stock = "No pattern that the stock can build has more spokes, but the search stopped early"
   expect stock_answer(best, :more_even, 32, :nothing).contains("No pattern has more spokes, but")
   expect stock_answer(best, :more_even, 32, :more_spokes).contains(of_stock)
@@ -54,14 +51,8 @@ test "nor does it say that a stock builds nothing, or that no pattern at all has
 }
 
 test "every answer that may have lost spokes ends its warning with what to try, and no other" {
-  wheel = Wheel {
-    hub_holes: 12,
-    rim_holes: 18,
-    offset: Turn(1, 12),
-    broken: List.filled(each(0, 1), 4),
-  }
-
-  limits = Limits { least: Turn(1, 9), most: Turn(2, 9) }
+  wheel = Wheel { ..usual(12, 18), broken: List.filled(each(0, 1), 4) }
+  limits = crossed()
   found = search.find(wheel, limits, 1).best
   missed = each(Missed.all)
   shelf = Stocked {
@@ -82,16 +73,12 @@ test "every answer that may have lost spokes ends its warning with what to try, 
   }
 }
 
-fn supply_of(text: Str) -> Supply {
-  Supply { sizes: sized(530, "50", "30"), stock: stocked(text) }
-}
-
 // The stock is soon seen to build nothing, and it's the search without it that stops early.
 test "a useless stock doesn't hide that the search around broken holes stopped early" {
-  wheel = Wheel { hub_holes: 36, rim_holes: 24, offset: Turn(1, 36), broken: [0, 1, 4, 7, 9] }
-  limits = Limits { least: Turn(1, 9), most: Turn(2, 9) }
+  wheel = Wheel { ..usual(36, 24), broken: [0, 1, 4, 7, 9] }
+  limits = crossed()
   expect not search.find(wheel, limits, 3).best.is_empty()
-  findings = buildable.find(wheel, limits, 3, supply_of(""), allowed: 2048)
+  findings = buildable.find(wheel, limits, 3, supply_of("", distance: "30"), allowed: 2048)
   expect why_none(wheel, limits, findings)
     == "with the broken holes left empty, the search stopped early, before it had found a pattern. Narrower angle limits may find more."
 }
@@ -109,16 +96,10 @@ test "whatever the effort, a refusal is true or says that the search stopped ear
   broken: FewHoles,
   shelf: Shelf,
 ) {
-  wheel = Wheel {
-    hub_holes: 36,
-    rim_holes: 24,
-    offset: Turn(1, 36),
-    broken: broken.map(hole => Hole(hole)),
-  }
-
-  limits = Limits { least: Turn(1, 9), most: Turn(2, 9) }
+  wheel = Wheel { ..usual(36, 24), broken: broken.map(hole => Hole(hole)) }
+  limits = crossed()
   has_pattern = not search.find(wheel, limits, 1).best.is_empty()
-  supply = supply_of(shelf.text)
+  supply = supply_of(shelf.text, distance: "30")
   can_build = not buildable.find(wheel, limits, 1, supply).best.is_empty()
   for doublings in 0..16 {
     findings = buildable.find(wheel, limits, 1, supply, allowed: 1 << doublings)
@@ -131,7 +112,7 @@ test "whatever the effort, a refusal is true or says that the search stopped ear
 }
 
 test "the heading lists the broken holes in rising order, just after the rim" {
-  wheel = Wheel { hub_holes: 24, rim_holes: 36, offset: Turn(1, 24), broken: [9, 0, 35] }
-  expect question(wheel, Limits { least: Turn(1, 9), most: Turn(2, 9) })
+  wheel = Wheel { ..usual(24, 36), broken: [9, 0, 35] }
+  expect question(wheel, crossed())
     .contains("--staggered)\nBroken holes:     1 10 36\nFlange offset: ")
 }

@@ -2,20 +2,11 @@ import random
 import tasks
 import ./buildable
 import ./ranking { Question, Rank, SpokeSet }
+import ./samples { crossed, degrees, lacings, sizes_of, spare_holes, stock_of, usual }
 import ./shelf { Parts, Shelf }
-import ./sizes { sized }
 import ./sparing
-import ./stock { stocked }
 import ./turn { Turn }
 import ./wheel { Hole }
-
-fn usual(hub_holes: Int, rim_holes: Int) -> Wheel {
-  Wheel { hub_holes, rim_holes, offset: Turn(1, hub_holes) }
-}
-
-fn degrees(least: Int, most: Int) -> Limits {
-  Limits { least: Turn(least, 360), most: Turn(most, 360) }
-}
 
 test "matching parts get the ordinary three-cross lacing" {
   findings = find(usual(36, 36), degrees(60, 60), 3)
@@ -27,18 +18,18 @@ test "matching parts get the ordinary three-cross lacing" {
 
 test "the commonest mismatches fill the smaller part" {
   (hub_holes, rim_holes) = each((36, 24), (24, 36), (36, 32), (32, 24), (48, 36))
-  findings = find(usual(hub_holes, rim_holes), degrees(40, 80), 1)
+  findings = find(usual(hub_holes, rim_holes), crossed(), 1)
   expect findings.missed == :nothing
   expect findings.best[0].pattern.spokes.size == min(hub_holes, rim_holes)
 }
 
 test "a search that runs out of effort says so, and keeps what it found" {
-  findings = find(usual(36, 32), degrees(40, 80), 3, allowed: 6000)
+  findings = find(usual(36, 32), crossed(), 3, allowed: 6000)
   expect findings.missed == :more_spokes and not findings.best.is_empty()
 }
 
 test "with little effort, evenness is given up before spokes are" {
-  findings = find(usual(36, 32), degrees(40, 80), 3, allowed: 10_000)
+  findings = find(usual(36, 32), crossed(), 3, allowed: 10_000)
   expect findings.missed == :more_even and findings.best[0].pattern.spokes.size == 32
 }
 
@@ -172,7 +163,7 @@ fn question(hub: Int, rim: Int, quarters: Int, least: Int, most: Int) -> Questio
   }
 }
 
-fn wheel_of(asked: Question) -> Wheel {
+fn wheel_for(asked: Question) -> Wheel {
   Wheel {
     hub_holes: 2 * asked.flange_holes,
     rim_holes: asked.rim_holes,
@@ -182,17 +173,17 @@ fn wheel_of(asked: Question) -> Wheel {
   }
 }
 
-fn supply_of(asked: Question) -> Supply? {
+fn supply_for(asked: Question) -> Supply? {
   (Parts { erd, diameters, distances }, shelf) = try asked.stock
   Supply {
-    sizes: sized(erd, "{diameters[0]},{diameters[1]}", "{distances[0]},{distances[1]}"),
-    stock: stocked(shelf.text(), shelf.tolerance),
+    sizes: sizes_of(erd, "{diameters[0]},{diameters[1]}", "{distances[0]},{distances[1]}"),
+    stock: stock_of(shelf.text(), shelf.tolerance),
   }
 }
 
 fn ask(asked: Question, wanted: Int, allowed: Int?) -> Findings {
-  (wheel, limits) = (wheel_of(asked), degrees(asked.least, asked.most))
-  supply = supply_of(asked) else return sparing.find(wheel, limits, wanted, allowed)
+  (wheel, limits) = (wheel_for(asked), degrees(asked.least, asked.most))
+  supply = supply_for(asked) else return sparing.find(wheel, limits, wanted, allowed)
   buildable.find(wheel, limits, wanted, supply, allowed)
 }
 
@@ -444,25 +435,17 @@ test "with both, the search still owns up to all that it missed" {
   expect expect_honest_stops(with_broken(with_stock(asked, seed), seed)).has(:nothing)
 }
 
-// Each pattern's hub position, spokes and stock lengths.
-fn lacings(findings: Findings) -> List<(u32, List<Spoke>, List<Millimetres>?)> {
-  findings.best.map(
-    (Found { pattern, stock_lengths, .. }) => (pattern.mounting.left, pattern.spokes, stock_lengths)
-  )
-}
-
 test "a list that leaves the broken holes empty already stays as it is, whatever the stock" {
   set_time_limit(120s)
   asked = with_stock(question(each(12, 16, 24), each(24, 36), 2, 20, 80), each(0..4))
   wanted = each(1, 3)
   intact = ask(asked, wanted, none)
-  spare = List.filled_by(asked.rim_holes, hole => hole).filter(hole => {
-    not intact.best.any(found => found.pattern.spokes.any(spoke => spoke.rim_hole == hole))
-  })
-
+  spare = spare_holes(intact, asked.rim_holes).map(hole => Int(hole))
   expect intact.missed == :nothing
   for broken in [copy spare.first_items(1), copy spare.last_items(2), spare] {
     findings = ask(Question { ..asked, broken }, wanted, none)
     expect lacings(findings) == lacings(intact) and findings.missed == :nothing
+    expect findings.best.map(found => found.stock_lengths)
+      == intact.best.map(found => found.stock_lengths)
   }
 }

@@ -1,12 +1,9 @@
-import ./sizes { sized }
-import ./stock { stocked }
-import ./turn { Turn }
-import ./wheel { Wheel }
+import ./samples { degrees, supply_of, usual }
 
 // A 36-hole hub in a 36-hole rim, with only three-cross spokes allowed.
 fn three_cross(repeats: Int, supply: Supply? = none) -> Sector {
-  wheel = Wheel { hub_holes: 36, rim_holes: 36, offset: Turn(1, 36) }
-  Sector(wheel.mountings()[0], Limits { least: Turn(1, 6), most: Turn(1, 6) }, repeats, supply)
+  wheel = usual(36, 36)
+  Sector(wheel.mountings()[0], degrees(60, 60), repeats, supply)
 }
 
 test "a sector with one hole on each flange can't be balanced" {
@@ -30,8 +27,8 @@ test "two pairs fill the sector of an ordinary wheel" {
 
 test "a move can be undone, and never beats an earlier hope" (picks: List<u8>) {
   var effort = Effort(0)
-  wheel = Wheel { hub_holes: 24, rim_holes: 20, offset: Turn(1, 24) }
-  var sector = Sector(wheel.mountings()[0], Limits { least: Turn(0, 1), most: Turn(1, 4) }, 2)
+  wheel = usual(24, 20)
+  var sector = Sector(wheel.mountings()[0], degrees(0, 90), 2)
   var hopes = List<Score?>()
   for pick in picks {
     moves = sector.moves(edit effort)
@@ -59,6 +56,6 @@ test "no more spokes are hoped for than the stock has, in whole pairs for every 
     ("254 11\n253.5 11\n254.5 11", 16),
   )
   var effort = Effort(0)
-  supply = Supply { sizes: sized(530, "50", "30"), stock: stocked(stock) }
+  supply = supply_of(stock, distance: "30")
   expect three_cross(2, supply).best_hope(edit effort)?.spokes == spokes
 }

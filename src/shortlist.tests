@@ -1,4 +1,4 @@
-import ./turn { Turn }
+import ./samples { usual }
 import ./wheel { Spoke }
 
 // `spread` stands in for all of an entry's flaws.
@@ -17,7 +17,7 @@ fn entry(left: [Int], right: [Int], spread: Int, repeats: Int = 2) -> Entry {
     spread,
   }
 
-  wheel = Wheel { hub_holes: 8, rim_holes: 8, offset: Turn(1, 8) }
+  wheel = usual(8, 8)
   Entry(wheel.mountings()[0], repeats, sector, score)
 }
 

@@ -1,13 +1,6 @@
-fn both(text: Str) -> ByFlange { ByFlange.read(text) else panic("that's a size") }
+import ./samples { sizes_of }
 
-// Other modules' tests use this too.
-pub fn sized(erd: Int, diameter: Str, distance: Str) -> Sizes {
-  Sizes {
-    erd: Millimetres { tenths: 10 * erd },
-    flange_diameter: both(diameter),
-    flange_distance: Distance { by_flange: both(distance) },
-  }
-}
+fn both(text: Str) -> ByFlange { ByFlange.read(text) else panic("that's a size") }
 
 test "one size is for both flanges, and two are the left's and the right's" {
   expect both("28.6mm").describe() == "left 28.6 mm, right 28.6 mm"
@@ -20,13 +13,13 @@ test "a distance is read back as it was written" (distance: Distance) {
 }
 
 test "each flange's spokes have the length for its own sizes" {
-  sizes = sized(530, "50,90", "30,20")
+  sizes = sizes_of(530, "50,90", "30,20")
   expect sizes.spoke_length(:left, Turn(5, 36)).to_fixed() == "250.3"
   expect sizes.spoke_length(:left, Turn(1, 6)).to_fixed() == "254.0"
   expect sizes.spoke_length(:right, Turn(1, 6)).to_fixed() == "245.2"
 }
 
 test "the shortest and the longest spokes have a length" {
-  expect sized(100, "50", "0").spoke_length(:left, Turn(0, 1)).to_fixed() == "23.8"
-  expect sized(1000, "950", "200").spoke_length(:left, Turn(1, 2)).to_fixed() == "994.1"
+  expect sizes_of(100, "50", "0").spoke_length(:left, Turn(0, 1)).to_fixed() == "23.8"
+  expect sizes_of(1000, "950", "200").spoke_length(:left, Turn(1, 2)).to_fixed() == "994.1"
 }

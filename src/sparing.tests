@@ -1,24 +1,5 @@
-import ./turn { Turn }
-import ./wheel { Hole, Spoke }
-
-fn usual(hub_holes: Int, rim_holes: Int) -> Wheel {
-  Wheel { hub_holes, rim_holes, offset: Turn(1, hub_holes) }
-}
-
-fn crossed() -> Limits { Limits { least: Turn(1, 9), most: Turn(2, 9) } }
-
-fn lacings(findings: Findings) -> List<(u32, Int, List<Spoke>)> {
-  findings.best.map(
-    (Found { pattern, .. }) => (pattern.mounting.left, pattern.repeats, pattern.spokes)
-  )
-}
-
-// The rim holes that no listed pattern uses.
-fn spare_holes(findings: Findings, rim_holes: Int) -> List<Hole> {
-  List.filled_by(rim_holes, hole => Hole(hole)).filter(hole => {
-    not findings.best.any(found => found.pattern.spokes.any(spoke => spoke.rim_hole == hole))
-  })
-}
+import ./samples { crossed, lacings, spare_holes, usual }
+import ./wheel { Hole }
 
 test "a list that leaves the broken holes empty already stays as it is" {
   wheel = Wheel { ..usual(each(12, 16, 24), each(36, 48)), is_staggered: each(false, true) }

@@ -1,23 +1,20 @@
-// Other modules' tests use this too. The tolerance is in tenths.
-pub fn stocked(text: Str, tolerance: Int = 10) -> Stock {
-  Stock(text, Millimetres { tenths: tolerance })
-}
+import ./samples { stock_of }
 
 fn listed(bins: [Bin]) -> Text { bins.map(bin => "{bin.count} of {bin.length}").join(", ") }
 
 test "repeated lengths add up, and comments and blank lines are skipped" {
-  expect listed(stocked("# bin 4\n241.5mm 40\n\n239.5 1\n240.5 0\n239.5mm 3\n").bins)
+  expect listed(stock_of("# bin 4\n241.5mm 40\n\n239.5 1\n240.5 0\n239.5mm 3\n").bins)
     == "4 of 239.5, 0 of 240.5, 40 of 241.5"
-  expect stocked(each("", "\n \t\n", "#250 12")).bins.is_empty()
+  expect stock_of(each("", "\n \t\n", "#250 12")).bins.is_empty()
 }
 
 test "a file may come from any editor" {
-  expect listed(stocked("\u{feff}250\t12\r\n  # spare\r\n 250.0 \t 3 \r\n1 1").bins)
+  expect listed(stock_of("\u{feff}250\t12\r\n  # spare\r\n 250.0 \t 3 \r\n1 1").bins)
     == "1 of 1, 15 of 250"
 }
 
 test "the limits are on each line, and not on a length's total" {
-  expect listed(stocked("1000 100000\n1000 100000").bins) == "200000 of 1000"
+  expect listed(stock_of("1000 100000\n1000 100000").bins) == "200000 of 1000"
 }
 
 test "the first bad line is reported, counting those that are skipped" {
@@ -36,7 +33,7 @@ test "the first bad line is reported, counting those that are skipped" {
     "248 1.5",
     "248 99999999999999999999",
   )
-  expect stocked("# bin 1\n\n247 12\n{bad}\nworse") fails BadLine { number: 4 }
+  expect stock_of("# bin 1\n\n247 12\n{bad}\nworse") fails BadLine { number: 4 }
 }
 
 table Line | text: Str    | spokes: Int = 0 {
@@ -69,14 +66,14 @@ test "every line counts or is reported by its number, however the lines end" (
   text.add(last.text)
   lines.push(last)
   if lines.find(:bad) is some(index) {
-    expect stocked(text) fails BadLine { number: index + 1 }
+    expect stock_of(text) fails BadLine { number: index + 1 }
   } else {
-    expect stocked(text).bins.sum(bin => bin.count) == lines.sum(line => line.spokes)
+    expect stock_of(text).bins.sum(bin => bin.count) == lines.sum(line => line.spokes)
   }
 }
 
 fn serving(tolerance: Int, tenths: Int) -> Text {
-  stock = stocked("251.1 1\n248.9 1\n250 1\n251 1\n249 1", tolerance)
+  stock = stock_of("251.1 1\n248.9 1\n250 1\n251 1\n249 1", tolerance)
   (first, end) = stock.serving(Millimetres { tenths })
   stock.bins[first..end].map(bin => "{bin.length}").join(" ")
 }

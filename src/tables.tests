@@ -1,10 +1,9 @@
-import ./pattern { Limits }
-import ./turn { Turn }
+import ./samples { degrees, usual }
 import ./wheel { Hole, Wheel }
 
 // Laced by hand. Each half of a flange has a radial spoke, a one-cross pair and an empty hole.
 fn sample(take broken: List<Hole> = []) -> Pattern {
-  wheel = Wheel { hub_holes: 16, rim_holes: 16, offset: Turn(1, 16), broken }
+  wheel = Wheel { ..usual(16, 16), broken }
   sector = [
     Spoke { flange: :left, hub_hole: 0, rim_hole: 0 },
     Spoke { flange: :right, hub_hole: 1, rim_hole: 1 },
@@ -14,7 +13,7 @@ fn sample(take broken: List<Hole> = []) -> Pattern {
     Spoke { flange: :right, hub_hole: 3, rim_hole: 7 },
   ]
   spokes = sector + sector.map(spoke => wheel.next_sector(spoke, 2))
-  Pattern(wheel.mountings()[0], Limits { least: Turn(0, 1), most: Turn(1, 4) }, 2, spokes)
+  Pattern(wheel.mountings()[0], degrees(0, 90), 2, spokes)
 }
 
 test "spokes are grouped by flange and angle" {

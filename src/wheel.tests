@@ -1,6 +1,4 @@
-fn usual(hub_holes: HubHoles, rim_holes: RimHoles) -> Wheel {
-  Wheel { hub_holes, rim_holes, offset: Turn(1, hub_holes) }
-}
+import ./samples { usual }
 
 test "a pattern may repeat by any divisor that a flange shares with the rim" {
   expect usual(36, 24).repeat_counts() == [6, 3, 2]
