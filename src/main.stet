@@ -233,7 +233,7 @@ fn explain(stop: cli.Error, words: [Str]) -> u8 {
 
 fn refuse(mistake: LogLine) -> u8 { io.report(2, "lace: {mistake} (see --help)") }
 
-fn main() -> u8 {
+pub fn main() -> u8 {
   arguments = Env.args()
   words = arguments.map(argument => argument[..])
   options = cli.parse<Options>("lace", words) catch e { return explain(e, words) }

@@ -56,3 +56,7 @@ pub fn spare_holes(findings: Findings, rim_holes: Int) -> List<Hole> {
     not findings.best.any(found => found.pattern.spokes.any(spoke => spoke.rim_hole == hole))
   })
 }
+
+pub type Digit = Int where 0 <= it <= 9
+
+pub fn written(digits: [Digit]) -> Text { digits.map(digit => "{digit}").join("") }

@@ -1,3 +1,5 @@
+import ./samples { Digit, written }
+
 test "degrees and fractions are read exactly" {
   expect Turn.read("45") == Turn(1, 8)
   expect Turn.read(each("22.5", "22.5deg")) == Turn(1, 16)
@@ -8,13 +10,12 @@ test "degrees and fractions are read exactly" {
 }
 
 type WholeDegrees = Int where 0 <= it < 360
-type Digit = Int where 0 <= it <= 9
 
 test "degrees are read to their last digit, or else refused" (
   whole: WholeDegrees,
   digits: List<Digit>,
 ) {
-  text = "{whole}.{digits.map(digit => "{digit}").join("")}"
+  text = "{whole}.{written(digits)}"
   expect Turn.read("{text}deg") == Turn.read(text)
   if digits.size > 16 {
     expect Turn.read(text) is none
