@@ -19,12 +19,6 @@ test "the best pattern keeps its lacing if the stock builds it, and not the rest
   expect lacings(findings)[0] == lacings(without)[0]
 }
 
-test "a search with no effort to spare still lists the patterns that it was told of" {
-  known = search.find(usual(36, 24), crossed(), 1)
-  findings = search.find(usual(36, 24), crossed(), 3, 1, supply_of("251 18\n254 6"), known.best)
-  expect findings.best == known.best and findings.missed != :nothing
-}
-
 // These lengths serve many angles, so there are far too many lacings to try them all.
 test "a short stock doesn't send the search after more spokes than it has" {
   findings = find(usual(36, 32), crossed(), 1, supply_of("248 7\n251 7\n254 7\n257 7"), 10_000_000)

@@ -1,7 +1,7 @@
 import random
 import tasks
+import ./models/shelf { Shelf }
 import ./samples { stock_of }
-import ./shelf { Shelf }
 
 // Each group is a length in tenths, and a number of spokes.
 fn chosen(shelf: Shelf, groups: [(Int, Int)], allowed: Int = 1_000_000) -> List<Int>? {

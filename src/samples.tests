@@ -60,3 +60,9 @@ pub fn spare_holes(findings: Findings, rim_holes: Int) -> List<Hole> {
 pub type Digit = Int where 0 <= it <= 9
 
 pub fn written(digits: [Digit]) -> Text { digits.map(digit => "{digit}").join("") }
+
+// Wheels and limits that are small enough for a model. An offset is in quarters of a spacing.
+pub type SmallHub = Int where 2 <= it <= 12 and it % 2 == 0
+pub type SmallRim = Int where 1 <= it <= 12
+pub type Degrees = Int where 0 <= it <= 120
+pub type Quarters = Int where 0 <= it <= 3

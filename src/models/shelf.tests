@@ -1,5 +1,5 @@
-// A slow model of which stock lengths a pattern takes. It's written from the ticket's words, and
-// shares no code with the program. All lengths are in tenths of a millimetre.
+// A slow model of which stock lengths a pattern takes. It's written from the rules for a stock in
+// README.md, and shares no code with the program. All lengths are in tenths of a millimetre.
 
 // A wheel's sizes in millimetres, with the left flange's first.
 pub data Parts { erd: Int, diameters: [Int; 2], distances: [Int; 2] }
