@@ -2,42 +2,25 @@
 // the answer is compared with, and one with it. Broken holes may take two more.
 import ./effort { Effort, Missed }
 import ./kit { builds }
-import ./pattern { Limits }
-import ./search { Findings, Found, Stocked }
-import ./shortlist { may_follow }
-import ./sparing { answers }
+import ./question { Findings, Found, Question, Stocked, answers }
+import ./search
+import ./sparing
 import ./supply { Supply }
-import ./wheel { Wheel }
 
-// Like `search.find`, but each pattern has its stock lengths. `allowed` replaces the usual effort
-// of one search, and all that's done for the stock shares that much again.
-pub fn find(
-  wheel: Wheel,
-  limits: Limits,
-  wanted: Int,
-  supply: Supply,
-  allowed: Int? = none,
-) -> Findings {
+// Like `search.find`, but each pattern has its stock lengths. All that's done for the stock
+// shares the steps of one more search.
+pub fn find(question: Question, supply: Supply, steps: Int) -> Findings {
   // Every pattern can be built from the stock, with the lengths that it's given.
   claim every found in result.best {
     found.stock_lengths is some(lengths) and builds(supply, found.pattern, lengths)
   }
 
-  // What `search.find` says of its list holds for this one too.
-  claim every found in result.best {
-    found.pattern.mounting.wheel == wheel and found.pattern.limits == limits
-  }
+  claim answers(result.best, question)
 
-  claim result.best.size <= wanted
-  claim every j in 0..result.best.size {
-    every i in 0..j { may_follow(result.best[j].score, result.best[i].score) }
-  }
-
-  steps = allowed else search.usual_effort(wheel)
-  intact = search.find(wheel.intact(), limits, wanted, steps)
-  unstocked = sparing.adapt(intact, wheel, limits, wanted, steps)
-  kept = unchanged_by_broken(intact, wheel, limits, wanted, supply, steps)
-  findings = from_stock(kept else unstocked, wheel, limits, wanted, supply, steps)
+  intact = search.find(question.intact(), steps)
+  unstocked = sparing.adapt(intact, question, steps)
+  kept = unchanged_by_broken(intact, question, supply, steps)
+  findings = from_stock(kept else unstocked, question, supply, steps)
   stocked = Stocked {
     tolerance: supply.stock.tolerance,
     spokes_without: unstocked.most_spokes(),
@@ -57,36 +40,27 @@ pub fn find(
 // holes empty. Another search might pick other lacings that tie with these.
 fn unchanged_by_broken(
   intact: Findings,
-  wheel: Wheel,
-  limits: Limits,
-  wanted: Int,
+  question: Question,
   supply: Supply,
   steps: Int,
 ) -> Findings? {
-  proved require answers(intact.best, wheel.intact(), limits, wanted)
+  proved require answers(intact.best, question.intact())
 
-  claim if result is some(kept) { answers(kept.best, wheel, limits, wanted) }
+  claim if result is some(kept) { answers(kept.best, question) }
 
-  if wheel.broken.is_empty() { return none }
-  usual = from_stock(intact, wheel.intact(), limits, wanted, supply, steps)
-  spares_broken = usual.best.all(found => wheel.spares_broken(found.pattern.spokes))
+  if question.wheel.broken.is_empty() { return none }
+  usual = from_stock(intact, question.intact(), supply, steps)
+  spares_broken = usual.best.all(found => question.wheel.spares_broken(found.pattern.spokes))
   if usual.missed != :nothing or not spares_broken { return none }
-  sparing.adapt(usual, wheel, limits, wanted, steps)
+  sparing.adapt(usual, question, steps)
 }
 
 // Returns the patterns of `start` if the stock builds them all, and otherwise the best that it
 // does.
-fn from_stock(
-  start: Findings,
-  wheel: Wheel,
-  limits: Limits,
-  wanted: Int,
-  supply: Supply,
-  steps: Int,
-) -> Findings {
-  proved require answers(start.best, wheel, limits, wanted)
+fn from_stock(start: Findings, question: Question, supply: Supply, steps: Int) -> Findings {
+  proved require answers(start.best, question)
 
-  claim answers(result.best, wheel, limits, wanted)
+  claim answers(result.best, question)
   claim every found in result.best {
     found.stock_lengths is some(lengths) and builds(supply, found.pattern, lengths)
   }
@@ -101,7 +75,7 @@ fn from_stock(
   findings = if builds_all {
     copy start
   } else {
-    search.find(wheel, limits, wanted, search_steps, supply, known)
+    search.find(question, search_steps, supply, known)
   }
 
   best = with_lengths(findings.best, supply, steps - search_steps - effort.spent)

@@ -1,8 +1,7 @@
-import ./samples { crossed, supply_of, usual }
-import ./search
+import ./samples { crossed, searched, supply_of, usual }
 
 // It has 6 spokes of 250.3 mm and 6 of 254.0 on the left, and 12 of 251.1 on the right.
-fn sample() -> Pattern { search.find(usual(36, 24), crossed(), 1).best[0].pattern }
+fn sample() -> Pattern { searched(usual(36, 24), crossed(), 1).best[0].pattern }
 
 fn lengths_of(all: [Int]) -> List<Millimetres> { all.map(tenths => Millimetres { tenths }) }
 

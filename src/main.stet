@@ -7,6 +7,7 @@ import ./hole_list { HoleList, list_form }
 import ./millimetres { Millimetres }
 import ./offset { Offset, expected_form }
 import ./pattern { Limits }
+import ./question { Question }
 import ./report
 import ./search
 import ./sizes { ByFlange, Erd, FlangeDistance, Sizes, cut_decimal_comma, fits_in_rim }
@@ -160,7 +161,7 @@ fn Options.wheel(self) -> Wheel {
 }
 
 // Nobody compares more patterns than this, and a longer list can take minutes and gigabytes.
-claim before search.find(wanted: wanted) { wanted <= 100 }
+claim before search.find(question: question) { question.wanted <= 100 }
 claim before report.patterns(findings: findings) { findings.best.size <= 100 }
 
 // No listed pattern puts a spoke in a hole that the options say is broken.
@@ -261,10 +262,12 @@ pub fn main() -> u8 {
 
   wheel = options.wheel()
   limits = Limits { least: options.min_angle, most: options.max_angle }
+  question = Question { wheel, limits, wanted: options.patterns }
+  steps = search.usual_effort(wheel)
   findings = if supply is some(given) {
-    buildable.find(wheel, limits, options.patterns, given)
+    buildable.find(question, given, steps)
   } else {
-    sparing.find(wheel, limits, options.patterns)
+    sparing.find(question, steps)
   }
 
   if findings.best.is_empty() {

@@ -3,7 +3,7 @@ import unicode
 import ./kit
 import ./notes { notes_on }
 import ./pattern { Limits, Pattern }
-import ./search { Findings, Found, Stocked }
+import ./question { Findings, Found, Stocked }
 import ./sizes { Sizes }
 import ./tables
 import ./wheel { Wheel }

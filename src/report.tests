@@ -1,21 +1,19 @@
-import ./buildable
 import ./effort { Missed }
 import ./millimetres { Millimetres }
-import ./samples { crossed, supply_of, usual }
-import ./search
+import ./samples { answered, crossed, searched, supply_of, usual }
 import ./wheel { Hole }
 
 test "a search that stopped early is never passed off as complete" {
   wheel = usual(36, 32)
   limits = crossed()
-  best = search.find(wheel, limits, 1).best
+  best = searched(wheel, limits, 1).best
   expect not patterns(wheel, limits, Findings { best, missed: :nothing }).contains("stopped early")
   expect patterns(wheel, limits, Findings { best, missed: :more_even })
     .contains("may have missed a more even one")
   expect patterns(wheel, limits, Findings { best, missed: :more_spokes }).contains(
     "\nThe search stopped early, and may have missed a pattern with more spokes. Narrower angle limits may find more.\n"
   )
-  expect why_none(wheel, limits, search.find(wheel, limits, 1, allowed: 1))
+  expect why_none(wheel, limits, searched(wheel, limits, 1, allowed: 1))
     == "the search stopped early, before it had found a pattern. Narrower angle limits may find more."
 }
 
@@ -41,7 +39,7 @@ test "nor does it say that a stock builds nothing, or that no pattern at all has
     == "the search stopped early, before it had found a pattern for this stock. Without --stock, this wheel takes 32 spokes. Narrower angle limits may find more."
 
   wheel = usual(36, 32)
-  best = search.find(wheel, crossed(), 1).best
+  best = searched(wheel, crossed(), 1).best
   of_stock = "No pattern that the stock can build has more spokes, but the search stopped early"
   expect stock_answer(best, :more_even, 32, :nothing).contains("No pattern has more spokes, but")
   expect stock_answer(best, :more_even, 32, :more_spokes).contains(of_stock)
@@ -53,7 +51,7 @@ test "nor does it say that a stock builds nothing, or that no pattern at all has
 test "every answer that may have lost spokes ends its warning with what to try, and no other" {
   wheel = Wheel { ..usual(12, 18), broken: List.filled(each(0, 1), 4) }
   limits = crossed()
-  found = search.find(wheel, limits, 1).best
+  found = searched(wheel, limits, 1).best
   missed = each(Missed.all)
   shelf = Stocked {
     tolerance: Millimetres { tenths: 10 },
@@ -77,8 +75,8 @@ test "every answer that may have lost spokes ends its warning with what to try, 
 test "a useless stock doesn't hide that the search around broken holes stopped early" {
   wheel = Wheel { ..usual(36, 24), broken: [0, 1, 4, 7, 9] }
   limits = crossed()
-  expect not search.find(wheel, limits, 3).best.is_empty()
-  findings = buildable.find(wheel, limits, 3, supply_of("", distance: "30"), allowed: 2048)
+  expect not searched(wheel, limits, 3).best.is_empty()
+  findings = answered(wheel, limits, 3, supply_of("", distance: "30"), allowed: 2048)
   expect why_none(wheel, limits, findings)
     == "with the broken holes left empty, the search stopped early, before it had found a pattern. Narrower angle limits may find more."
 }
@@ -98,11 +96,11 @@ test "whatever the effort, a refusal is true or says that the search stopped ear
 ) {
   wheel = Wheel { ..usual(36, 24), broken: broken.map(hole => Hole(hole)) }
   limits = crossed()
-  has_pattern = not search.find(wheel, limits, 1).best.is_empty()
+  has_pattern = not searched(wheel, limits, 1).best.is_empty()
   supply = supply_of(shelf.text, distance: "30")
-  can_build = not buildable.find(wheel, limits, 1, supply).best.is_empty()
+  can_build = not answered(wheel, limits, 1, supply).best.is_empty()
   for doublings in 0..16 {
-    findings = buildable.find(wheel, limits, 1, supply, allowed: 1 << doublings)
+    findings = answered(wheel, limits, 1, supply, allowed: 1 << doublings)
     if not findings.best.is_empty() { continue }
     message = why_none(wheel, limits, findings)
     if message.contains("stopped early") { continue }

@@ -1,8 +1,11 @@
 // The wheels, limits and stocks that several modules' tests start from.
+import ./buildable
 import ./millimetres { Millimetres }
 import ./pattern { Limits }
-import ./search { Findings, Found }
+import ./question { Findings, Found, Question }
+import ./search { usual_effort }
 import ./sizes { ByFlange, Distance, Sizes }
+import ./sparing
 import ./stock { Stock }
 import ./supply { Supply }
 import ./turn { Turn }
@@ -36,6 +39,23 @@ pub fn stock_of(text: Str, tolerance: Int = 10) -> Stock {
 
 pub fn supply_of(text: Str, distance: Str = "30,20") -> Supply {
   Supply { sizes: sizes_of(530, "50", distance), stock: stock_of(text) }
+}
+
+// Runs one search. `allowed` replaces its usual effort.
+pub fn searched(wheel: Wheel, limits: Limits, wanted: Int, allowed: Int? = none) -> Findings {
+  search.find(Question { wheel, limits, wanted }, allowed else usual_effort(wheel))
+}
+
+// Runs all the searches that the command would.
+pub fn answered(
+  wheel: Wheel,
+  limits: Limits,
+  wanted: Int,
+  supply: Supply? = none,
+  allowed: Int? = none,
+) -> Findings {
+  (question, steps) = (Question { wheel, limits, wanted }, allowed else usual_effort(wheel))
+  buildable.find(question, supply else return sparing.find(question, steps), steps)
 }
 
 // All that says how a pattern is laced. It leaves out the wheel, so that the lists for an intact

@@ -1,10 +1,10 @@
 // Finds the best patterns for a wheel, by a branch-and-bound search of one sector at a time.
 import ./effort { Effort, Missed }
-import ./millimetres { Millimetres }
-import ./pattern { Limits, Pattern }
+import ./pattern { Pattern }
+import ./question { Findings, Found, Question, answers }
 import ./score { Laced, Score }
 import ./sector { Move, Sector }
-import ./shortlist { Entry, Shortlist, may_follow }
+import ./shortlist { Entry, Shortlist }
 import ./supply { Supply }
 import ./wheel { Spoke, Wheel }
 
@@ -14,24 +14,6 @@ pub fn usual_effort(wheel: Wheel) -> Int {
   2_000_000_000 + 6000 * wheel.hub_holes * wheel.rim_holes
 }
 
-// `stock_lengths` has one for each group, down the pattern's table. Only `buildable.find` adds
-// them, and `stocked`.
-pub data Found { pattern: Pattern, score: Score, stock_lengths: List<Millimetres>? = none }
-
-pub data Findings {
-  best: List<Found>,
-  missed: Missed,
-  stocked: Stocked? = none,
-  has_none_if_intact: Bool = false,  // there'd be no pattern even if no hole were broken
-}
-
-// The stock's tolerance, and how the same question is answered without a stock.
-pub data Stocked { tolerance: Millimetres, spokes_without: Int, missed_without: Missed }
-
-pub fn Findings.most_spokes(self) -> Int { @best.first()?.pattern.spokes.size else 0 }
-
-pub fn Findings.rules_out_all(self) -> Bool { @best.is_empty() and @missed != :more_spokes }
-
 fn is_worth_trying(hope: Score, shortlist: Shortlist, effort: Effort) -> Bool {
   match effort.missed() {
     :nothing => shortlist.has_room_for(hope)
@@ -40,31 +22,21 @@ fn is_worth_trying(hope: Score, shortlist: Shortlist, effort: Effort) -> Bool {
   }
 }
 
-// Returns up to `wanted` patterns, best first. `allowed` replaces the usual effort. With a supply,
-// only the patterns that it can build count. `known` are some that it can, which give the search a
-// head start, and aren't lost if it stops early.
+// Returns the best patterns that it finds in about this many steps. With a supply, only the
+// patterns that it can build count. `known` are some that it can, which give the search a head
+// start, and aren't lost if it stops early.
 pub fn find(
-  wheel: Wheel,
-  limits: Limits,
-  wanted: Int,
-  allowed: Int? = none,
+  question: Question,
+  steps: Int,
   supply: Supply? = none,
   known: [Found] = [],
 ) -> Findings {
-  // The patterns are for the wheel and the limits that were asked about.
-  claim every found in result.best {
-    found.pattern.mounting.wheel == wheel and found.pattern.limits == limits
-  }
+  claim answers(result.best, question)
 
-  // There are no more than were asked for, and they're in the order of their scores.
-  claim result.best.size <= wanted
-  claim every j in 0..result.best.size {
-    every i in 0..j { may_follow(result.best[j].score, result.best[i].score) }
-  }
-
+  Question { wheel, limits, wanted } = question
   var shortlist = Shortlist(wanted), has_stopped_early = false
   var untried_spokes = 0  // the most that was hoped for by a search that used up its effort
-  var steps_left = allowed else usual_effort(wheel)
+  var steps_left = steps
   var searches_left = wheel.repeat_counts().size * wheel.mountings().size
 
   // A longer shift only turns a lacing into another that the same sector has.

@@ -1,9 +1,11 @@
 import ./models/spoke_count { most_spokes }
-import ./samples { Degrees, Quarters, SmallHub, SmallRim, crossed, degrees, supply_of, usual }
+import ./samples {
+  Degrees, Quarters, SmallHub, SmallRim, crossed, degrees, searched, supply_of, usual,
+}
 import ./turn { Turn }
 
 test "matching parts get the ordinary three-cross lacing" {
-  findings = find(usual(36, 36), degrees(60, 60), 3)
+  findings = searched(usual(36, 36), degrees(60, 60), 3)
   expect findings.missed == :nothing and findings.best.size == 1
   expect findings.best[0].pattern.repeats == 9
   expect findings.best[0].score
@@ -12,38 +14,39 @@ test "matching parts get the ordinary three-cross lacing" {
 
 test "the commonest mismatches fill the smaller part" {
   (hub_holes, rim_holes) = each((36, 24), (24, 36), (36, 32), (32, 24), (48, 36))
-  findings = find(usual(hub_holes, rim_holes), crossed(), 1)
+  findings = searched(usual(hub_holes, rim_holes), crossed(), 1)
   expect findings.missed == :nothing
   expect findings.best[0].pattern.spokes.size == min(hub_holes, rim_holes)
 }
 
 test "a search that runs out of effort says so, and keeps what it found" {
-  findings = find(usual(36, 32), crossed(), 3, allowed: 6000)
+  findings = searched(usual(36, 32), crossed(), 3, allowed: 6000)
   expect findings.missed == :more_spokes and not findings.best.is_empty()
 }
 
 test "with little effort, evenness is given up before spokes are" {
-  findings = find(usual(36, 32), crossed(), 3, allowed: 10_000)
+  findings = searched(usual(36, 32), crossed(), 3, allowed: 10_000)
   expect findings.missed == :more_even and findings.best[0].pattern.spokes.size == 32
 }
 
 // Only one flange has a radial spoke here, so each takes 4 pairs in a sector of 19 rim holes.
 test "effort isn't spent below a lone radial spoke, or a hole whose partner was skipped" {
-  findings = find(usual(40, 38), degrees(0, 179), 1, allowed: 100_000)
+  findings = searched(usual(40, 38), degrees(0, 179), 1, allowed: 100_000)
   expect findings.best[0].pattern.spokes.size == 32
 }
 
 test "a short list is the start of a long one, so pruning loses nothing" {
   wheel = usual(each(20, 24), each(16, 20, 24))
-  long = find(wheel, degrees(30, 75), 1000)
+  long = searched(wheel, degrees(30, 75), 1000)
   scores = long.best.map(found => found.score)
   expect long.missed == :nothing
-  expect find(wheel, degrees(30, 75), 3).best.map(found => found.score) == scores.first_items(3)
+  expect searched(wheel, degrees(30, 75), 3).best.map(found => found.score) == scores.first_items(3)
 }
 
 test "a search with no effort to spare still lists the patterns that it was told of" {
-  known = find(usual(36, 24), crossed(), 1)
-  findings = find(usual(36, 24), crossed(), 3, 1, supply_of("251 18\n254 6"), known.best)
+  known = searched(usual(36, 24), crossed(), 1)
+  question = Question { wheel: usual(36, 24), limits: crossed(), wanted: 3 }
+  findings = find(question, 1, supply_of("251 18\n254 6"), known.best)
   expect findings.best == known.best and findings.missed != :nothing
 }
 
@@ -66,7 +69,7 @@ test "finds as many spokes as trying everything does, on every small wheel" {
 fn expect_same_as_model(hub: Int, rim: Int, offset: Int, least: Int, most: Int) {
   is_staggered = rim % 2 == 0 and each(false, true)
   wheel = Wheel { hub_holes: hub, rim_holes: rim, offset: Turn(offset, 2 * hub), is_staggered }
-  findings = find(wheel, degrees(least, most), 3)
+  findings = searched(wheel, degrees(least, most), 3)
   expected = most_spokes(hub / 2, rim, is_staggered, offset, least, most)
   expect findings.missed == :nothing and findings.best.is_empty() == (expected == 0)
   expect findings.best.all(

@@ -1,43 +1,26 @@
 // Answers a question whose rim may have broken holes. It starts from the answer for an intact rim,
 // and only searches again if some pattern there can't be shifted off the broken holes.
-import ./pattern { Limits, Pattern }
-import ./search { Findings, Found }
-import ./shortlist { may_follow }
+import ./pattern { Pattern }
+import ./question { Findings, Found, Question, answers }
+import ./search
 import ./wheel { Wheel }
 
-// Like `search.find`. `allowed` replaces the usual effort of each search.
-pub fn find(wheel: Wheel, limits: Limits, wanted: Int, allowed: Int? = none) -> Findings {
-  claim answers(result.best, wheel, limits, wanted)
+// Like `search.find`, but there may be two searches of this many steps.
+pub fn find(question: Question, steps: Int) -> Findings {
+  claim answers(result.best, question)
 
-  adapt(search.find(wheel.intact(), limits, wanted, allowed), wheel, limits, wanted, allowed)
-}
-
-// What `search.find` says of its list.
-pub spec fn answers(best: [Found], wheel: Wheel, limits: Limits, wanted: Int) -> Bool {
-  (every found in best {
-    found.pattern.mounting.wheel == wheel and found.pattern.limits == limits
-  })
-    and best.size <= wanted
-    and every j in 0..best.size {
-      every i in 0..j { may_follow(best[j].score, best[i].score) }
-    }
+  adapt(search.find(question.intact(), steps), question, steps)
 }
 
 // Turns the answer for an intact rim into the one for this wheel.
-pub fn adapt(
-  intact: Findings,
-  wheel: Wheel,
-  limits: Limits,
-  wanted: Int,
-  allowed: Int?,
-) -> Findings {
-  proved require answers(intact.best, wheel.intact(), limits, wanted)
+pub fn adapt(intact: Findings, question: Question, steps: Int) -> Findings {
+  proved require answers(intact.best, question.intact())
 
-  claim answers(result.best, wheel, limits, wanted)
+  claim answers(result.best, question)
 
-  if wheel.broken.is_empty() { return copy intact }
+  if question.wheel.broken.is_empty() { return copy intact }
 
-  known = shift_each(intact.best, wheel)
+  known = shift_each(intact.best, question.wheel)
   if known.size == intact.best.size {
     return Findings {
       best: known,
@@ -46,7 +29,7 @@ pub fn adapt(
     }
   }
 
-  search.find(wheel, limits, wanted, allowed, known: known)
+  search.find(question, steps, known: known)
 }
 
 // Moves an intact rim's patterns to this wheel, and leaves out those that no shift can fit to it.

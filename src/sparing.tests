@@ -1,14 +1,14 @@
-import ./samples { crossed, lacings, spare_holes, usual }
+import ./samples { answered, crossed, lacings, searched, spare_holes, usual }
 import ./wheel { Hole }
 
 test "a list that leaves the broken holes empty already stays as it is" {
   wheel = Wheel { ..usual(each(12, 16, 24), each(36, 48)), is_staggered: each(false, true) }
   wanted = each(1, 2)
-  intact = search.find(wheel, crossed(), wanted)
+  intact = searched(wheel, crossed(), wanted)
   spare = spare_holes(intact, wheel.rim_holes)
   expect not intact.best.is_empty() and not spare.is_empty()
   for broken in [spare, copy spare.last_items(1)] {
-    findings = find(Wheel { ..wheel, broken }, crossed(), wanted)
+    findings = answered(Wheel { ..wheel, broken }, crossed(), wanted)
     expect lacings(findings) == lacings(intact) and findings.missed == intact.missed
   }
 }
@@ -16,8 +16,9 @@ test "a list that leaves the broken holes empty already stays as it is" {
 test "one broken hole costs nothing if holes are left empty anyway, even in a hurry" {
   wheel = usual(each(24, 28, 32), 36)
   allowed = each(20_000, 10_000_000)
-  intact = search.find(wheel, crossed(), 3, allowed)
-  findings = find(Wheel { ..wheel, broken: [Hole(each(0, 1, 17, 35))] }, crossed(), 3, allowed)
+  intact = searched(wheel, crossed(), 3, allowed)
+  findings =
+    answered(Wheel { ..wheel, broken: [Hole(each(0, 1, 17, 35))] }, crossed(), 3, allowed: allowed)
   expect findings.best.map(found => found.score) == intact.best.map(found => found.score)
   expect not findings.best.is_empty() and findings.missed == intact.missed
 }

@@ -1,12 +1,10 @@
 // Helpers for this folder's tests, which put the same question to the program and to its model.
 import random
-import ../buildable
 import ../models/ranking { Question, Rank, SpokeSet }
 import ../models/shelf { Parts, Shelf }
-import ../samples { degrees, sizes_of, stock_of }
+import ../question { Findings, Found }
+import ../samples { answered, degrees, sizes_of, stock_of }
 import ../score { Score }
-import ../search { Findings, Found }
-import ../sparing
 import ../supply { Supply }
 import ../turn { Turn }
 import ../wheel { Hole, Wheel }
@@ -49,9 +47,7 @@ pub fn with_broken(asked: Question, seed: Int) -> Question {
 }
 
 pub fn ask(asked: Question, wanted: Int, allowed: Int?) -> Findings {
-  (wheel, limits) = (wheel_for(asked), degrees(asked.least, asked.most))
-  supply = supply_for(asked) else return sparing.find(wheel, limits, wanted, allowed)
-  buildable.find(wheel, limits, wanted, supply, allowed)
+  answered(wheel_for(asked), degrees(asked.least, asked.most), wanted, supply_for(asked), allowed)
 }
 
 fn wheel_for(asked: Question) -> Wheel {

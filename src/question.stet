@@ -1,0 +1,44 @@
+// What a search is asked, and what it promises of the list that it returns.
+import ./effort { Missed }
+import ./millimetres { Millimetres }
+import ./pattern { Limits, Pattern }
+import ./score { Score }
+import ./shortlist { may_follow }
+import ./wheel { Wheel }
+
+// `wanted` is the most patterns to list.
+pub data Question { wheel: Wheel, limits: Limits, wanted: Int }
+
+// The same question, for a rim with no broken holes.
+pub fn Question.intact(self) -> Question { Question { ..self, wheel: @wheel.intact() } }
+
+// `stock_lengths` has one for each group, down the pattern's table. Only `buildable.find` adds
+// them, and `stocked`.
+pub data Found { pattern: Pattern, score: Score, stock_lengths: List<Millimetres>? = none }
+
+pub data Findings {
+  best: List<Found>,
+  missed: Missed,
+  stocked: Stocked? = none,
+  has_none_if_intact: Bool = false,  // there'd be no pattern even if no hole were broken
+}
+
+// The stock's tolerance, and how the same question is answered without a stock.
+pub data Stocked { tolerance: Millimetres, spokes_without: Int, missed_without: Missed }
+
+pub fn Findings.most_spokes(self) -> Int { @best.first()?.pattern.spokes.size else 0 }
+
+pub fn Findings.rules_out_all(self) -> Bool { @best.is_empty() and @missed != :more_spokes }
+
+// Every function that makes a list of patterns claims this of it.
+pub spec fn answers(best: [Found], question: Question) -> Bool {
+  // The patterns are for the wheel and the limits that were asked about.
+  (every found in best {
+    found.pattern.mounting.wheel == question.wheel and found.pattern.limits == question.limits
+  })
+    // There are no more than were asked for, and they're in the order of their scores.
+    and best.size <= question.wanted
+    and every j in 0..best.size {
+      every i in 0..j { may_follow(best[j].score, best[i].score) }
+    }
+}
