@@ -2,7 +2,7 @@
 import cli
 import io
 import system
-import ./buildable
+import ./answer { find }
 import ./hole_list { HoleList, list_form }
 import ./millimetres { Millimetres }
 import ./offset { Offset, expected_form }
@@ -11,7 +11,6 @@ import ./question { Question }
 import ./report
 import ./search
 import ./sizes { ByFlange, Erd, FlangeDistance, Sizes, cut_decimal_comma, fits_in_rim }
-import ./sparing
 import ./stock { BadLine, Stock, Tolerance }
 import ./supply { Supply }
 import ./turn { Turn }
@@ -162,13 +161,13 @@ fn Options.wheel(self) -> Wheel {
 
 // Nobody compares more patterns than this, and a longer list can take minutes and gigabytes.
 claim before search.find(question: question) { question.wanted <= 100 }
-claim before report.patterns(findings: findings) { findings.best.size <= 100 }
+claim before report.patterns(answer: answer) { answer.findings.best.size <= 100 }
 
 // No listed pattern puts a spoke in a hole that the options say is broken.
 claim before report.patterns(wheel: wheel) { Options.wheel returned wheel }
 
-claim before report.patterns(wheel: wheel, findings: findings) {
-  every found in findings.best {
+claim before report.patterns(wheel: wheel, answer: answer) {
+  every found in answer.findings.best {
     every spoke in found.pattern.spokes { not wheel.broken.has(spoke.rim_hole) }
   }
 }
@@ -263,16 +262,10 @@ pub fn main() -> u8 {
   wheel = options.wheel()
   limits = Limits { least: options.min_angle, most: options.max_angle }
   question = Question { wheel, limits, wanted: options.patterns }
-  steps = search.usual_effort(wheel)
-  findings = if supply is some(given) {
-    buildable.find(question, given, steps)
-  } else {
-    sparing.find(question, steps)
+  answer = find(question, supply, search.usual_effort(wheel))
+  if answer.findings.best.is_empty() {
+    return io.report(1, "lace: {system.unquoted_line(report.why_none(wheel, limits, answer))}")
   }
 
-  if findings.best.is_empty() {
-    return io.report(1, "lace: {system.unquoted_line(report.why_none(wheel, limits, findings))}")
-  }
-
-  print(report.patterns(wheel, limits, findings, options.sizes()))
+  print(report.patterns(wheel, limits, answer, options.sizes()))
 }

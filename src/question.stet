@@ -1,6 +1,5 @@
 // What a search is asked, and what it promises of the list that it returns.
 import ./effort { Missed }
-import ./millimetres { Millimetres }
 import ./pattern { Limits, Pattern }
 import ./score { Score }
 import ./shortlist { may_follow }
@@ -12,19 +11,9 @@ pub data Question { wheel: Wheel, limits: Limits, wanted: Int }
 // The same question, for a rim with no broken holes.
 pub fn Question.intact(self) -> Question { Question { ..self, wheel: @wheel.intact() } }
 
-// `stock_lengths` has one for each group, down the pattern's table. Only `buildable.find` adds
-// them, and `stocked`.
-pub data Found { pattern: Pattern, score: Score, stock_lengths: List<Millimetres>? = none }
+pub data Found { pattern: Pattern, score: Score }
 
-pub data Findings {
-  best: List<Found>,
-  missed: Missed,
-  stocked: Stocked? = none,
-  has_none_if_intact: Bool = false,  // there'd be no pattern even if no hole were broken
-}
-
-// The stock's tolerance, and how the same question is answered without a stock.
-pub data Stocked { tolerance: Millimetres, spokes_without: Int, missed_without: Missed }
+pub data Findings { best: List<Found>, missed: Missed }
 
 pub fn Findings.most_spokes(self) -> Int { @best.first()?.pattern.spokes.size else 0 }
 

@@ -1,9 +1,11 @@
 // Words the answer: the patterns that were found, or why there are none.
 import unicode
+import ./answer { Answer, StockUse }
 import ./kit
+import ./millimetres { Millimetres }
 import ./notes { notes_on }
 import ./pattern { Limits, Pattern }
-import ./question { Findings, Found, Stocked }
+import ./question { Found }
 import ./sizes { Sizes }
 import ./tables
 import ./wheel { Wheel }
@@ -29,44 +31,48 @@ const key = """
 
 const advice = "Narrower angle limits may find more."
 
-pub fn patterns(wheel: Wheel, limits: Limits, findings: Findings, sizes: Sizes? = none) -> Text {
+pub fn patterns(wheel: Wheel, limits: Limits, answer: Answer, sizes: Sizes? = none) -> Text {
   var heading = question(wheel, limits)
   if sizes is some(given) { heading.add(size_lines(given)) }
-  if findings.stocked is some(stocked) { heading.add("Stock tolerance:  {stocked.tolerance} mm\n") }
+  if answer.stock is some(stock) { heading.add("Stock tolerance:  {stock.tolerance} mm\n") }
 
   var sections: List<Text> = [heading, caution]
-  match findings.missed {
+  match answer.findings.missed {
     :nothing => {}
     :more_even => sections.push(
-      "{no_pattern(findings)} has more spokes, but the search stopped early and may have missed a more even one.\n"
+      "{no_pattern(answer)} has more spokes, but the search stopped early and may have missed a more even one.\n"
     )
     :more_spokes => sections.push(
       "The search stopped early, and may have missed a pattern with more spokes. {advice}\n"
     )
   }
 
-  if findings.stocked is some(stocked) and stocked.spokes_without > findings.most_spokes() {
-    sections.push("{without_stock(stocked)}\n")
+  if answer.stock is some(stock) and stock.spokes_without > answer.findings.most_spokes() {
+    sections.push("{without_stock(stock)}\n")
   }
 
-  sections.push(comparison(findings.best))
+  sections.push(comparison(answer.findings.best))
   sections.push(key)
-  for index, found in findings.best { sections.push(details(index + 1, found, sizes)) }
+  for index, found in answer.findings.best {
+    lengths = answer.stock.map(stock => stock.lengths[index])
+    sections.push(details(index + 1, found.pattern, sizes, lengths))
+  }
+
   sections.join("\n")
 }
 
 // The search for what a stock can build says nothing of other patterns.
-fn no_pattern(findings: Findings) -> Str {
-  stocked = findings.stocked else return "No pattern"
-  if stocked.spokes_without > findings.most_spokes() or stocked.missed_without == :more_spokes {
+fn no_pattern(answer: Answer) -> Str {
+  stock = answer.stock else return "No pattern"
+  if stock.spokes_without > answer.findings.most_spokes() or stock.missed_without == :more_spokes {
     "No pattern that the stock can build"
   } else {
     "No pattern"
   }
 }
 
-fn without_stock(stocked: Stocked) -> Text {
-  "Without --stock, this wheel takes {stocked.spokes_without} spokes."
+fn without_stock(stock: StockUse) -> Text {
+  "Without --stock, this wheel takes {stock.spokes_without} spokes."
 }
 
 fn question(wheel: Wheel, limits: Limits) -> Text {
@@ -105,7 +111,7 @@ fn comparison(best: [Found]) -> Text {
   var rows: List<List<Text>> = [
     ["Pattern", "Spokes", "Repeats", "Groups", "Gap", "Same flange", "Same lean", "Degrees"],
   ]
-  for index, Found { pattern, score, .. } in best {
+  for index, Found { pattern, score } in best {
     rows.push([
       "{index + 1}",
       "{pattern.spokes.size}",
@@ -128,8 +134,12 @@ fn degree_range(pattern: Pattern) -> Text {
   if least == most { least.degrees() } else { "{least.degrees()} to {most.degrees()}" }
 }
 
-fn details(number: Int, found: Found, sizes: Sizes?) -> Text {
-  pattern = found.pattern
+fn details(
+  number: Int,
+  pattern: Pattern,
+  sizes: Sizes?,
+  stock_lengths: List<Millimetres>?,
+) -> Text {
   wheel = pattern.mounting.wheel
   sector = "every {wheel.rim_holes / pattern.repeats} rim holes"
   var text = """
@@ -139,12 +149,12 @@ fn details(number: Int, found: Found, sizes: Sizes?) -> Text {
     Empty right hub holes: {tables.empty_hub_holes(pattern, :right)}
 
     """
-  if found.stock_lengths is some(lengths) {
+  if stock_lengths is some(lengths) {
     text.add("Take from stock: {kit.picking_list(pattern, lengths)}\n")
   }
 
   for note in notes_on(pattern) { text.add("Note: {note}\n") }
-  "{text}\n{tables.group_table(pattern, sizes, found.stock_lengths)}\n{tables.lacing_table(pattern)}"
+  "{text}\n{tables.group_table(pattern, sizes, stock_lengths)}\n{tables.lacing_table(pattern)}"
 }
 
 fn hub_position(pattern: Pattern) -> Text {
@@ -153,7 +163,7 @@ fn hub_position(pattern: Pattern) -> Text {
   "Once laced, left hub hole 1 is {place} rim hole 1."
 }
 
-pub fn why_none(wheel: Wheel, limits: Limits, findings: Findings) -> Text {
+pub fn why_none(wheel: Wheel, limits: Limits, answer: Answer) -> Text {
   if wheel.repeat_counts().is_empty() {
     rim = if wheel.is_staggered {
       "the rim's on each side ({wheel.rim_holes / 2})"
@@ -166,22 +176,22 @@ pub fn why_none(wheel: Wheel, limits: Limits, findings: Findings) -> Text {
   } else if wheel.mountings().is_empty() {
     step = wheel.offset_step().describe()
     "no pattern can balance both flanges, because the offset isn't a multiple of {step}"
-  } else if wheel.broken.is_empty() or findings.has_none_if_intact {
-    why_none_found(limits, findings)
+  } else if wheel.broken.is_empty() or answer.has_none_if_intact {
+    why_none_found(limits, answer)
   } else {
-    "with the broken holes left empty, {why_none_found(limits, findings)}"
+    "with the broken holes left empty, {why_none_found(limits, answer)}"
   }
 }
 
-fn why_none_found(limits: Limits, findings: Findings) -> Text {
-  if findings.stocked is some(stocked) and stocked.spokes_without > 0 {
-    without = without_stock(stocked)
-    if findings.missed == :more_spokes {
+fn why_none_found(limits: Limits, answer: Answer) -> Text {
+  if answer.stock is some(stock) and stock.spokes_without > 0 {
+    without = without_stock(stock)
+    if answer.findings.missed == :more_spokes {
       "the search stopped early, before it had found a pattern for this stock. {without} {advice}"
     } else {
       "no pattern can be built from this stock. {without}"
     }
-  } else if findings.missed == :more_spokes or findings.stocked?.missed_without == :more_spokes {
+  } else if answer.findings.missed == :more_spokes or answer.stock?.missed_without == :more_spokes {
     "the search stopped early, before it had found a pattern. {advice}"
   } else {
     "no pattern has all its spokes from {limits.least.describe()} to {limits.most.describe()}"

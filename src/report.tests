@@ -1,37 +1,48 @@
 import ./effort { Missed }
-import ./millimetres { Millimetres }
+import ./question { Findings }
 import ./samples { answered, crossed, searched, supply_of, usual }
 import ./wheel { Hole }
+
+// An answer with these patterns, whatever a search would find.
+fn made_up(take best: List<Found>, missed: Missed, take stock: StockUse? = none) -> Answer {
+  Answer { findings: Findings { best, missed }, stock, has_none_if_intact: false }
+}
+
+// Every group takes the same length.
+fn made_up_stock(best: [Found], spokes_without: Int, missed_without: Missed) -> StockUse {
+  length = Millimetres { tenths: 2500 }
+  StockUse {
+    lengths: best.map(found => List.filled(tables.groups(found.pattern).size, length)),
+    tolerance: Millimetres { tenths: 10 },
+    spokes_without,
+    missed_without,
+  }
+}
 
 test "a search that stopped early is never passed off as complete" {
   wheel = usual(36, 32)
   limits = crossed()
   best = searched(wheel, limits, 1).best
-  expect not patterns(wheel, limits, Findings { best, missed: :nothing }).contains("stopped early")
-  expect patterns(wheel, limits, Findings { best, missed: :more_even })
+  expect not patterns(wheel, limits, made_up(best, :nothing)).contains("stopped early")
+  expect patterns(wheel, limits, made_up(best, :more_even))
     .contains("may have missed a more even one")
-  expect patterns(wheel, limits, Findings { best, missed: :more_spokes }).contains(
+  expect patterns(wheel, limits, made_up(best, :more_spokes)).contains(
     "\nThe search stopped early, and may have missed a pattern with more spokes. Narrower angle limits may find more.\n"
   )
-  expect why_none(wheel, limits, searched(wheel, limits, 1, allowed: 1))
+  expect why_none(wheel, limits, answered(wheel, limits, 1, allowed: 1))
     == "the search stopped early, before it had found a pattern. Narrower angle limits may find more."
 }
 
 fn stock_answer(
-  take best: List<Found>,
+  best: List<Found>,
   missed: Missed,
   spokes_without: Int,
   missed_without: Missed,
 ) -> Text {
   wheel = usual(36, 32)
   limits = crossed()
-  stocked = Stocked { tolerance: Millimetres { tenths: 10 }, spokes_without, missed_without }
-  findings = Findings { best, missed, stocked }
-  if findings.best.is_empty() {
-    why_none(wheel, limits, findings)
-  } else {
-    patterns(wheel, limits, findings)
-  }
+  answer = made_up(best, missed, made_up_stock(best, spokes_without, missed_without))
+  if best.is_empty() { why_none(wheel, limits, answer) } else { patterns(wheel, limits, answer) }
 }
 
 test "nor does it say that a stock builds nothing, or that no pattern at all has more spokes" {
@@ -53,16 +64,11 @@ test "every answer that may have lost spokes ends its warning with what to try, 
   limits = crossed()
   found = searched(wheel, limits, 1).best
   missed = each(Missed.all)
-  shelf = Stocked {
-    tolerance: Millimetres { tenths: 10 },
-    spokes_without: each(0, 12),
-    missed_without: missed,
-  }
-
-  findings = Findings { best: [], missed, stocked: if each(false, true) { shelf } else { none } }
+  shelf = made_up_stock(found, spokes_without: each(0, 12), missed_without: missed)
+  stock: StockUse? = if each(false, true) { shelf } else { none }
   for answer in [
-    why_none(wheel, limits, findings),
-    patterns(wheel, limits, Findings { ..findings, best: found }),
+    why_none(wheel, limits, made_up([], missed, stock)),
+    patterns(wheel, limits, made_up(found, missed, stock)),
   ] {
     advised =
       answer.lines().filter(line => line.ends_with(". Narrower angle limits may find more."))
@@ -76,8 +82,8 @@ test "a useless stock doesn't hide that the search around broken holes stopped e
   wheel = Wheel { ..usual(36, 24), broken: [0, 1, 4, 7, 9] }
   limits = crossed()
   expect not searched(wheel, limits, 3).best.is_empty()
-  findings = answered(wheel, limits, 3, supply_of("", distance: "30"), allowed: 2048)
-  expect why_none(wheel, limits, findings)
+  answer = answered(wheel, limits, 3, supply_of("", distance: "30"), allowed: 2048)
+  expect why_none(wheel, limits, answer)
     == "with the broken holes left empty, the search stopped early, before it had found a pattern. Narrower angle limits may find more."
 }
 
@@ -98,11 +104,11 @@ test "whatever the effort, a refusal is true or says that the search stopped ear
   limits = crossed()
   has_pattern = not searched(wheel, limits, 1).best.is_empty()
   supply = supply_of(shelf.text, distance: "30")
-  can_build = not answered(wheel, limits, 1, supply).best.is_empty()
+  can_build = not answered(wheel, limits, 1, supply).findings.best.is_empty()
   for doublings in 0..16 {
-    findings = answered(wheel, limits, 1, supply, allowed: 1 << doublings)
-    if not findings.best.is_empty() { continue }
-    message = why_none(wheel, limits, findings)
+    answer = answered(wheel, limits, 1, supply, allowed: 1 << doublings)
+    if not answer.findings.best.is_empty() { continue }
+    message = why_none(wheel, limits, answer)
     if message.contains("stopped early") { continue }
     expect not can_build
     expect message.contains("no pattern has all its spokes") == not has_pattern

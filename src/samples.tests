@@ -1,11 +1,10 @@
 // The wheels, limits and stocks that several modules' tests start from.
-import ./buildable
+import ./answer { Answer }
 import ./millimetres { Millimetres }
 import ./pattern { Limits }
 import ./question { Findings, Found, Question }
 import ./search { usual_effort }
 import ./sizes { ByFlange, Distance, Sizes }
-import ./sparing
 import ./stock { Stock }
 import ./supply { Supply }
 import ./turn { Turn }
@@ -53,9 +52,8 @@ pub fn answered(
   wanted: Int,
   supply: Supply? = none,
   allowed: Int? = none,
-) -> Findings {
-  (question, steps) = (Question { wheel, limits, wanted }, allowed else usual_effort(wheel))
-  buildable.find(question, supply else return sparing.find(question, steps), steps)
+) -> Answer {
+  answer.find(Question { wheel, limits, wanted }, supply, allowed else usual_effort(wheel))
 }
 
 // All that says how a pattern is laced. It leaves out the wheel, so that the lists for an intact

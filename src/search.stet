@@ -47,7 +47,7 @@ pub fn find(
     invariant shortlist.is_for(wheel) and shortlist.capacity == wanted
 
     for mounting in wheel.mountings() {
-      for Found { pattern, score, .. } in known {
+      for Found { pattern, score } in known {
         if pattern.mounting.is_shift_of(mounting) and pattern.repeats == repeats {
           shortlist.offer(Entry(pattern.mounting, repeats, first_sector(pattern), score))
         }

@@ -1,19 +1,12 @@
-// Answers a question whose rim may have broken holes. It starts from the answer for an intact rim,
-// and only searches again if some pattern there can't be shifted off the broken holes.
+// Keeps the patterns out of a rim's broken holes, starting from those for an intact rim.
 import ./pattern { Pattern }
 import ./question { Findings, Found, Question, answers }
 import ./search
 import ./wheel { Wheel }
 
-// Like `search.find`, but there may be two searches of this many steps.
-pub fn find(question: Question, steps: Int) -> Findings {
-  claim answers(result.best, question)
-
-  adapt(search.find(question.intact(), steps), question, steps)
-}
-
-// Turns the answer for an intact rim into the one for this wheel.
-pub fn adapt(intact: Findings, question: Question, steps: Int) -> Findings {
+// Turns the list for an intact rim into the one for this question. It only searches if some
+// pattern can't be shifted off the broken holes.
+pub fn find(intact: Findings, question: Question, steps: Int) -> Findings {
   proved require answers(intact.best, question.intact())
 
   claim answers(result.best, question)
@@ -21,33 +14,42 @@ pub fn adapt(intact: Findings, question: Question, steps: Int) -> Findings {
   if question.wheel.broken.is_empty() { return copy intact }
 
   known = shift_each(intact.best, question.wheel)
-  if known.size == intact.best.size {
-    return Findings {
-      best: known,
-      missed: intact.missed,
-      has_none_if_intact: intact.rules_out_all(),
-    }
-  }
-
+  if known.size == intact.best.size { return Findings { best: known, missed: intact.missed } }
   search.find(question, steps, known: known)
 }
 
+// Returns the same lacings for this question's rim, or none if one of them uses a broken hole.
+pub fn as_it_is(intact: Findings, question: Question) -> Findings? {
+  proved require answers(intact.best, question.intact())
+
+  claim if result is some(moved) { answers(moved.best, question) }
+
+  wheel = question.wheel
+  if not intact.best.all(found => wheel.spares_broken(found.pattern.spokes)) { return none }
+  best =
+    intact.best.map(found => Found { ..found, pattern: moved_to(wheel, found.pattern, shift: 0) })
+  Findings { best, missed: intact.missed }
+}
+
 // Moves an intact rim's patterns to this wheel, and leaves out those that no shift can fit to it.
-pub fn shift_each(best: [Found], wheel: Wheel) -> List<Found> {
+fn shift_each(best: [Found], wheel: Wheel) -> List<Found> {
   best.filter_map(found => Found {
-    pattern: try shift_to_fit(found.pattern, wheel),
+    pattern: moved_to(wheel, found.pattern, try smallest_shift(found.pattern, wheel)),
     score: found.score,
   })
 }
 
-// This takes the smallest shift, so a pattern that spares the broken holes already stays as it is.
-fn shift_to_fit(pattern: Pattern, wheel: Wheel) -> Pattern? {
+// This is 0 for a pattern that spares the broken holes already, so that one stays as it is.
+fn smallest_shift(pattern: Pattern, wheel: Wheel) -> Int? {
   var is_laced = List.filled(wheel.rim_holes, false)
   for spoke in pattern.spokes { is_laced[spoke.rim_hole] = true }
-  shift = try wheel.shifts(pattern.repeats).first_where(shift => {
+  wheel.shifts(pattern.repeats).first_where(shift => {
     not wheel.broken.any(hole => is_laced[(hole - shift).floor_mod(wheel.rim_holes)])
   })
+}
 
+// The shift has to clear the wheel's broken holes.
+fn moved_to(wheel: Wheel, pattern: Pattern, shift: Int) -> Pattern {
   mounting = wheel.mountings().first_where(mounting => mounting.left == pattern.mounting.left)
     else panic("broken holes don't change a wheel's mountings")
   spokes = pattern.spokes.map(spoke => mounting.shifted_spoke(spoke, shift))

@@ -9,9 +9,9 @@ fn expect_best_in_order(asked: Question, longest: Int = 1_000_000) {
   in_order = best.values().sorted()
   for wanted in [1, 2, 3, 10, longest] {
     // A long list leaves little to prune, which can take more than the usual effort.
-    findings = ask(asked, wanted, if wanted == longest { Int.max_value() } else { none })
-    listed = ranked(asked, findings)
-    expect findings.missed == :nothing
+    answer = ask(asked, wanted, if wanted == longest { Int.max_value() } else { none })
+    listed = ranked(asked, answer)
+    expect answer.findings.missed == :nothing
     expect listed.map(((_, rank)) => rank) == in_order.first_items(wanted)
     expect listed.all(((spokes, rank)) => best.get(spokes) == rank)
     expect Set.of(listed.map(((spokes, _)) => spokes)).size == listed.size
@@ -107,12 +107,12 @@ test "a list that leaves the broken holes empty already stays as it is, whatever
   asked = with_stock(question(each(12, 16, 24), each(24, 36), 2, 20, 80), each(0..4))
   wanted = each(1, 3)
   intact = ask(asked, wanted, none)
-  spare = spare_holes(intact, asked.rim_holes).map(hole => Int(hole))
-  expect intact.missed == :nothing
+  spare = spare_holes(intact.findings, asked.rim_holes).map(hole => Int(hole))
+  expect intact.findings.missed == :nothing
   for broken in [copy spare.first_items(1), copy spare.last_items(2), spare] {
-    findings = ask(Question { ..asked, broken }, wanted, none)
-    expect lacings(findings) == lacings(intact) and findings.missed == :nothing
-    expect findings.best.map(found => found.stock_lengths)
-      == intact.best.map(found => found.stock_lengths)
+    answer = ask(Question { ..asked, broken }, wanted, none)
+    expect lacings(answer.findings) == lacings(intact.findings)
+      and answer.findings.missed == :nothing
+    expect answer.stock?.lengths == intact.stock?.lengths
   }
 }

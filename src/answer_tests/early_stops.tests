@@ -11,13 +11,13 @@ fn expect_honest_stops(asked: Question) -> Set<Missed> {
   holes = min(2 * asked.flange_holes, asked.rim_holes)
   var reported = Set<Missed>()
   for doublings in 0..28 {
-    findings = ask(asked, 3, allowed: 1 << doublings)
-    ranks = ranked(asked, findings).map(((_, rank)) => rank)
-    reported.add(findings.missed)
-    match findings.missed {
+    answer = ask(asked, 3, allowed: 1 << doublings)
+    ranks = ranked(asked, answer).map(((_, rank)) => rank)
+    reported.add(answer.findings.missed)
+    match answer.findings.missed {
       :nothing => expect ranks == in_order.first_items(3)
       :more_even => expect ranks.first()?.fewer_spokes == in_order.first()?.fewer_spokes
-      :more_spokes => expect findings.best.all(found => found.pattern.spokes.size < holes)
+      :more_spokes => expect answer.findings.best.all(found => found.pattern.spokes.size < holes)
     }
   }
 
@@ -104,5 +104,8 @@ test "a little effort takes little time, whatever is asked" (
   offset = 2 * flange_holes.gcd(rim_holes) * steps % (4 * rim_holes)
   asked = Question { ..question(2 * flange_holes, rim_holes, 0, min(a, b), max(a, b)), offset }
   limits = tasks.Limits { cpu: :total(3s) }
-  expect tasks.isolated(limits, () => ask(asked, wanted, allowed: 3_000_000).missed) succeeds
+  expect tasks.isolated(
+    limits,
+    () => ask(asked, wanted, allowed: 3_000_000).findings.missed,
+  ) succeeds
 }

@@ -1,8 +1,9 @@
 // Helpers for this folder's tests, which put the same question to the program and to its model.
 import random
+import ../answer { Answer }
 import ../models/ranking { Question, Rank, SpokeSet }
 import ../models/shelf { Parts, Shelf }
-import ../question { Findings, Found }
+import ../question { Found }
 import ../samples { answered, degrees, sizes_of, stock_of }
 import ../score { Score }
 import ../supply { Supply }
@@ -46,7 +47,7 @@ pub fn with_broken(asked: Question, seed: Int) -> Question {
   Question { ..asked, broken: Set.of(broken).keys() }
 }
 
-pub fn ask(asked: Question, wanted: Int, allowed: Int?) -> Findings {
+pub fn ask(asked: Question, wanted: Int, allowed: Int?) -> Answer {
   answered(wheel_for(asked), degrees(asked.least, asked.most), wanted, supply_for(asked), allowed)
 }
 
@@ -69,8 +70,10 @@ fn supply_for(asked: Question) -> Supply? {
 }
 
 // Has the model rank each pattern from its holes, and checks the score that goes with it.
-pub fn ranked(asked: Question, findings: Findings) -> List<(SpokeSet, Rank)> {
-  findings.best.map((Found { pattern, score, stock_lengths }) => {
+pub fn ranked(asked: Question, answer: Answer) -> List<(SpokeSet, Rank)> {
+  List.filled_by(answer.findings.best.size, at => {
+    Found { pattern, score } = answer.findings.best[at]
+    stock_lengths = answer.stock.map(stock => stock.lengths[at])
     twist = 2 * Int(pattern.mounting.left)
     wires = pattern.spokes
       .map(spoke => asked.wire(twist, Int(spoke.flange), spoke.hub_hole, spoke.rim_hole))
