@@ -14,6 +14,7 @@ import ./sizes { ByFlange, Erd, FlangeDistance, Sizes, cut_decimal_comma, fits_i
 import ./stock { BadLine, Stock, Tolerance }
 import ./supply { Supply }
 import ./turn { Turn }
+import ./verdict
 import ./wheel { Hole, HubHoles, RimHoles, Wheel }
 
 // At half a turn a spoke would pass through the axle, and lean neither way.
@@ -263,8 +264,8 @@ pub fn main() -> u8 {
   limits = Limits { least: options.min_angle, most: options.max_angle }
   question = Question { wheel, limits, wanted: options.patterns }
   answer = find(question, supply, search.usual_effort(wheel))
-  if answer.findings.best.is_empty() {
-    return io.report(1, "lace: {system.unquoted_line(report.why_none(wheel, limits, answer))}")
+  if verdict.refusal(wheel, answer) is some(refusal) {
+    return io.report(1, "lace: {system.unquoted_line(report.why_none(wheel, limits, refusal))}")
   }
 
   print(report.patterns(wheel, limits, answer, options.sizes()))

@@ -1,6 +1,6 @@
 // Words the answer: the patterns that were found, or why there are none.
 import unicode
-import ./answer { Answer, StockUse }
+import ./answer { Answer }
 import ./kit
 import ./millimetres { Millimetres }
 import ./notes { notes_on }
@@ -8,6 +8,7 @@ import ./pattern { Limits, Pattern }
 import ./question { Found }
 import ./sizes { Sizes }
 import ./tables
+import ./verdict { Cause, Refusal, Warning, warnings }
 import ./wheel { Wheel }
 
 const caution = """
@@ -32,25 +33,12 @@ const key = """
 const advice = "Narrower angle limits may find more."
 
 pub fn patterns(wheel: Wheel, limits: Limits, answer: Answer, sizes: Sizes? = none) -> Text {
-  var heading = question(wheel, limits)
+  var heading = question_lines(wheel, limits)
   if sizes is some(given) { heading.add(size_lines(given)) }
   if answer.stock is some(stock) { heading.add("Stock tolerance:  {stock.tolerance} mm\n") }
 
   var sections: List<Text> = [heading, caution]
-  match answer.findings.missed {
-    :nothing => {}
-    :more_even => sections.push(
-      "{no_pattern(answer)} has more spokes, but the search stopped early and may have missed a more even one.\n"
-    )
-    :more_spokes => sections.push(
-      "The search stopped early, and may have missed a pattern with more spokes. {advice}\n"
-    )
-  }
-
-  if answer.stock is some(stock) and stock.spokes_without > answer.findings.most_spokes() {
-    sections.push("{without_stock(stock)}\n")
-  }
-
+  for warning in warnings(answer) { sections.push("{warning_text(warning)}\n") }
   sections.push(comparison(answer.findings.best))
   sections.push(key)
   for index, found in answer.findings.best {
@@ -61,21 +49,20 @@ pub fn patterns(wheel: Wheel, limits: Limits, answer: Answer, sizes: Sizes? = no
   sections.join("\n")
 }
 
-// The search for what a stock can build says nothing of other patterns.
-fn no_pattern(answer: Answer) -> Str {
-  stock = answer.stock else return "No pattern"
-  if stock.spokes_without > answer.findings.most_spokes() or stock.missed_without == :more_spokes {
-    "No pattern that the stock can build"
-  } else {
-    "No pattern"
+fn warning_text(warning: Warning) -> Text {
+  ending = "has more spokes, but the search stopped early and may have missed a more even one."
+  match warning {
+    :may_have_missed_spokes =>
+      "The search stopped early, and may have missed a pattern with more spokes. {advice}"
+    :may_have_missed_evenness => "No pattern {ending}"
+    :may_have_missed_evenness_from_stock => "No pattern that the stock can build {ending}"
+    :stock_costs_spokes(spokes) => without_stock(spokes)
   }
 }
 
-fn without_stock(stock: StockUse) -> Text {
-  "Without --stock, this wheel takes {stock.spokes_without} spokes."
-}
+fn without_stock(spokes: Int) -> Text { "Without --stock, this wheel takes {spokes} spokes." }
 
-fn question(wheel: Wheel, limits: Limits) -> Text {
+fn question_lines(wheel: Wheel, limits: Limits) -> Text {
   drilling = if wheel.is_staggered {
     "staggered (hole 1 has to face left)"
   } else {
@@ -163,37 +150,38 @@ fn hub_position(pattern: Pattern) -> Text {
   "Once laced, left hub hole 1 is {place} rim hole 1."
 }
 
-pub fn why_none(wheel: Wheel, limits: Limits, answer: Answer) -> Text {
-  if wheel.repeat_counts().is_empty() {
-    rim = if wheel.is_staggered {
-      "the rim's on each side ({wheel.rim_holes / 2})"
-    } else {
-      "the rim's ({wheel.rim_holes})"
+pub fn why_none(wheel: Wheel, limits: Limits, refusal: Refusal) -> Text {
+  match refusal {
+    :cannot_repeat =>
+      "no pattern can repeat, because {hole_counts(wheel)} have no common divisor above 1"
+    :cannot_balance => {
+      step = wheel.offset_step().describe()
+      "no pattern can balance both flanges, because the offset isn't a multiple of {step}"
     }
-
-    counts = "a flange's hole count ({wheel.flange_holes()}) and {rim}"
-    "no pattern can repeat, because {counts} have no common divisor above 1"
-  } else if wheel.mountings().is_empty() {
-    step = wheel.offset_step().describe()
-    "no pattern can balance both flanges, because the offset isn't a multiple of {step}"
-  } else if wheel.broken.is_empty() or answer.has_none_if_intact {
-    why_none_found(limits, answer)
-  } else {
-    "with the broken holes left empty, {why_none_found(limits, answer)}"
+    :none_found(cause) => cause_text(cause, limits)
+    :none_around_broken_holes(cause) =>
+      "with the broken holes left empty, {cause_text(cause, limits)}"
   }
 }
 
-fn why_none_found(limits: Limits, answer: Answer) -> Text {
-  if answer.stock is some(stock) and stock.spokes_without > 0 {
-    without = without_stock(stock)
-    if answer.findings.missed == :more_spokes {
-      "the search stopped early, before it had found a pattern for this stock. {without} {advice}"
-    } else {
-      "no pattern can be built from this stock. {without}"
-    }
-  } else if answer.findings.missed == :more_spokes or answer.stock?.missed_without == :more_spokes {
-    "the search stopped early, before it had found a pattern. {advice}"
+fn hole_counts(wheel: Wheel) -> Text {
+  rim = if wheel.is_staggered {
+    "the rim's on each side ({wheel.rim_holes / 2})"
   } else {
-    "no pattern has all its spokes from {limits.least.describe()} to {limits.most.describe()}"
+    "the rim's ({wheel.rim_holes})"
+  }
+
+  "a flange's hole count ({wheel.flange_holes()}) and {rim}"
+}
+
+fn cause_text(cause: Cause, limits: Limits) -> Text {
+  stopped = "the search stopped early, before it had found a pattern"
+  match cause {
+    :limits =>
+      "no pattern has all its spokes from {limits.least.describe()} to {limits.most.describe()}"
+    :stopped_early => "{stopped}. {advice}"
+    :stock(spokes) => "no pattern can be built from this stock. {without_stock(spokes)}"
+    :stopped_early_with_stock(spokes) =>
+      "{stopped} for this stock. {without_stock(spokes)} {advice}"
   }
 }

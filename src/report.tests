@@ -1,6 +1,8 @@
+import ./answer { StockUse }
 import ./effort { Missed }
 import ./question { Findings }
 import ./samples { answered, crossed, searched, supply_of, usual }
+import ./verdict
 import ./wheel { Hole }
 
 // An answer with these patterns, whatever a search would find.
@@ -19,6 +21,10 @@ fn made_up_stock(best: [Found], spokes_without: Int, missed_without: Missed) -> 
   }
 }
 
+fn refusal_text(wheel: Wheel, limits: Limits, answer: Answer) -> Text {
+  why_none(wheel, limits, verdict.refusal(wheel, answer) else panic("there's no pattern"))
+}
+
 test "a search that stopped early is never passed off as complete" {
   wheel = usual(36, 32)
   limits = crossed()
@@ -29,7 +35,7 @@ test "a search that stopped early is never passed off as complete" {
   expect patterns(wheel, limits, made_up(best, :more_spokes)).contains(
     "\nThe search stopped early, and may have missed a pattern with more spokes. Narrower angle limits may find more.\n"
   )
-  expect why_none(wheel, limits, answered(wheel, limits, 1, allowed: 1))
+  expect refusal_text(wheel, limits, answered(wheel, limits, 1, allowed: 1))
     == "the search stopped early, before it had found a pattern. Narrower angle limits may find more."
 }
 
@@ -42,7 +48,11 @@ fn stock_answer(
   wheel = usual(36, 32)
   limits = crossed()
   answer = made_up(best, missed, made_up_stock(best, spokes_without, missed_without))
-  if best.is_empty() { why_none(wheel, limits, answer) } else { patterns(wheel, limits, answer) }
+  if best.is_empty() {
+    refusal_text(wheel, limits, answer)
+  } else {
+    patterns(wheel, limits, answer)
+  }
 }
 
 test "nor does it say that a stock builds nothing, or that no pattern at all has more spokes" {
@@ -67,7 +77,7 @@ test "every answer that may have lost spokes ends its warning with what to try, 
   shelf = made_up_stock(found, spokes_without: each(0, 12), missed_without: missed)
   stock: StockUse? = if each(false, true) { shelf } else { none }
   for answer in [
-    why_none(wheel, limits, made_up([], missed, stock)),
+    refusal_text(wheel, limits, made_up([], missed, stock)),
     patterns(wheel, limits, made_up(found, missed, stock)),
   ] {
     advised =
@@ -83,7 +93,7 @@ test "a useless stock doesn't hide that the search around broken holes stopped e
   limits = crossed()
   expect not searched(wheel, limits, 3).best.is_empty()
   answer = answered(wheel, limits, 3, supply_of("", distance: "30"), allowed: 2048)
-  expect why_none(wheel, limits, answer)
+  expect refusal_text(wheel, limits, answer)
     == "with the broken holes left empty, the search stopped early, before it had found a pattern. Narrower angle limits may find more."
 }
 
@@ -108,7 +118,7 @@ test "whatever the effort, a refusal is true or says that the search stopped ear
   for doublings in 0..16 {
     answer = answered(wheel, limits, 1, supply, allowed: 1 << doublings)
     if not answer.findings.best.is_empty() { continue }
-    message = why_none(wheel, limits, answer)
+    message = refusal_text(wheel, limits, answer)
     if message.contains("stopped early") { continue }
     expect not can_build
     expect message.contains("no pattern has all its spokes") == not has_pattern
@@ -117,6 +127,6 @@ test "whatever the effort, a refusal is true or says that the search stopped ear
 
 test "the heading lists the broken holes in rising order, just after the rim" {
   wheel = Wheel { ..usual(24, 36), broken: [9, 0, 35] }
-  expect question(wheel, crossed())
+  expect question_lines(wheel, crossed())
     .contains("--staggered)\nBroken holes:     1 10 36\nFlange offset: ")
 }
