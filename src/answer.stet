@@ -7,9 +7,8 @@
 //   4. The broken rim with the stock, unless that builds every pattern of the list that it starts
 //      from. That's the one from 3 if it's finished and fits as it is, and otherwise the one from 2.
 import ./buildable { Buildable, builds_each }
-import ./effort { Missed }
 import ./millimetres { Millimetres }
-import ./question { Findings, Question, answers }
+import ./question { Findings, Missed, Question, answers }
 import ./search
 import ./sparing
 import ./supply { Supply }

@@ -1,8 +1,8 @@
 // Finds the patterns that a stock can build, starting from a list that's known already.
-import ./effort { Effort, Missed }
+import ./effort { Effort }
 import ./kit { builds }
 import ./millimetres { Millimetres }
-import ./question { Findings, Found, Question, answers }
+import ./question { Findings, Found, Missed, Question, answers }
 import ./search
 import ./supply { Supply }
 
@@ -15,6 +15,12 @@ pub spec fn builds_each(supply: Supply, best: [Found], lengths: [List<Millimetre
     and every at, found in best { builds(supply, found.pattern, lengths[at]) }
 }
 
+// Checking the known list, searching and choosing the lengths share the steps of one search, so
+// that a stock at most doubles the wait. The search is the long job, and gets most of them. The
+// lengths get what's left, about a tenth or more, since no pattern is listed without them.
+const tenths_for_checking = 1
+const tenths_for_searching = 8
+
 // Returns the patterns of `start` if the stock builds them all. Otherwise it searches for the best
 // that it does.
 pub fn find(start: Findings, question: Question, supply: Supply, steps: Int) -> Buildable {
@@ -23,20 +29,20 @@ pub fn find(start: Findings, question: Question, supply: Supply, steps: Int) -> 
   claim answers(result.findings.best, question)
   claim builds_each(supply, result.findings.best, result.lengths)
 
-  var effort = Effort(steps / 10)
-  known = start.best.filter(found => is_known_to_build(supply, found, edit effort))
+  var checking = Effort(steps / 10 * tenths_for_checking)
+  known = start.best.filter(found => is_known_to_build(supply, found, edit checking))
 
   // If the stock builds the whole list, there's no need to look further. That also keeps the
   // lacings as they are where the first search stopped early, and a second might stop elsewhere.
   builds_all = known.size == start.best.size
-  search_steps = if builds_all { 0 } else { steps / 10 * 8 }
+  search_steps = if builds_all { 0 } else { steps / 10 * tenths_for_searching }
   findings = if builds_all {
     copy start
   } else {
     search.find(question, search_steps, supply, known)
   }
 
-  lengths = choose_lengths(findings.best, supply, steps - search_steps - effort.spent)
+  lengths = choose_lengths(findings.best, supply, steps - search_steps - checking.spent)
   Buildable { findings: cut_short(findings, lengths.size), lengths }
 }
 

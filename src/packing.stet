@@ -79,7 +79,7 @@ fn Packer.can_finish(
   place: Place,
   edit effort: Effort,
 ) -> Bool {
-  if effort.missed() == :more_spokes { fail OutOfEffort {} }
+  if effort.is_used_up() { fail OutOfEffort {} }
 
   effort.spend(20 + 10 * queues.size)
   var steps = List<(Place, Int)>()

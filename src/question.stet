@@ -1,5 +1,4 @@
 // What a search is asked, and what it promises of the list that it returns.
-import ./effort { Missed }
 import ./pattern { Limits, Pattern }
 import ./score { Score }
 import ./shortlist { may_follow }
@@ -12,6 +11,9 @@ pub data Question { wheel: Wheel, limits: Limits, wanted: Int }
 pub fn Question.intact(self) -> Question { Question { ..self, wheel: @wheel.intact() } }
 
 pub data Found { pattern: Pattern, score: Score }
+
+// What a search may have missed by stopping early, from least to most.
+pub type Missed = nothing | more_even | more_spokes
 
 pub data Findings { best: List<Found>, missed: Missed }
 

@@ -1,6 +1,5 @@
 import ./answer { StockUse }
-import ./effort { Missed }
-import ./question { Findings }
+import ./question { Findings, Missed }
 import ./samples { answered, crossed, searched, supply_of, usual }
 import ./verdict
 import ./wheel { Hole }

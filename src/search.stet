@@ -1,7 +1,7 @@
 // Finds the best patterns for a wheel, by a branch-and-bound search of one sector at a time.
-import ./effort { Effort, Missed }
+import ./effort { Effort }
 import ./pattern { Pattern }
-import ./question { Findings, Found, Question, answers }
+import ./question { Findings, Found, Missed, Question, answers }
 import ./score { Laced, Score }
 import ./sector { Move, Sector }
 import ./shortlist { Entry, Shortlist }
@@ -15,11 +15,9 @@ pub fn usual_effort(wheel: Wheel) -> Int {
 }
 
 fn is_worth_trying(hope: Score, shortlist: Shortlist, effort: Effort) -> Bool {
-  match effort.missed() {
-    :nothing => shortlist.has_room_for(hope)
-    :more_even => hope.spokes > shortlist.most_spokes()
-    :more_spokes => false
-  }
+  if effort.is_used_up() { return false }
+  if effort.has_steps_for_evenness() { return shortlist.has_room_for(hope) }
+  hope.spokes > shortlist.most_spokes()
 }
 
 // Returns the best patterns that it finds in about this many steps. With a supply, only the
@@ -61,8 +59,8 @@ pub fn find(
         sector.start(shift)
         if sector.best_hope(edit effort) is some(hope) {
           explore(edit sector, hope, supply, edit shortlist, edit effort)
-          if effort.missed() != :nothing { has_stopped_early = true }
-          if effort.missed() == :more_spokes { untried_spokes = max(untried_spokes, hope.spokes) }
+          if not effort.has_steps_for_evenness() { has_stopped_early = true }
+          if effort.is_used_up() { untried_spokes = max(untried_spokes, hope.spokes) }
         }
 
         share_left -= effort.spent

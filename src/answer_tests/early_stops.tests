@@ -1,8 +1,8 @@
 // What's listed when the effort runs out, and how long that takes.
 import tasks
-import ../effort { Missed }
 import ../models/ranking { Question }
-import ./questions { ask, question, ranked, with_broken, with_stock }
+import ../question { Missed }
+import ./questions { ask, question_of, ranked, with_broken, with_stock }
 
 // Asks with more and more effort, and returns each thing that the search said it had missed. It
 // can't have missed more spokes once the smaller part is full.
@@ -27,34 +27,34 @@ fn expect_honest_stops(asked: Question) -> Set<Missed> {
 test "wherever the search stops, it owns up to all that it missed" {
   set_time_limit(120s)
   (hub, rim) = each((20, 24), (24, 20), (28, 16), (36, 32))
-  expect expect_honest_stops(question(hub, rim, 2, 40, 80)).size == 3
+  expect expect_honest_stops(question_of(hub, rim, 2, 40, 80)).size == 3
 }
 
 // On some of these, the sector that's cut short isn't the last, or its first find is a poor one.
 test "the search owns up to all that it missed on small wheels with odd offsets and narrow limits" {
   set_time_limit(120s)
   (least, most) = each((0, 30), (0, 60), (20, 70), (45, 100))
-  asked = question(each(8, 12, 16, 20), each(10, 12, 16, 18), each(0..4), least, most)
+  asked = question_of(each(8, 12, 16, 20), each(10, 12, 16, 18), each(0..4), least, most)
   expect expect_honest_stops(asked).has(:nothing)
 }
 
 test "with a stock, the search still owns up to all that it missed" {
   set_time_limit(120s)
   (least, most) = each((0, 60), (40, 80))
-  asked = question(each(12, 16, 20), each(12, 16), 2, least, most)
+  asked = question_of(each(12, 16, 20), each(12, 16), 2, least, most)
   expect expect_honest_stops(with_stock(asked, each(0..3))).has(:nothing)
 }
 
 test "with broken holes, the search still owns up to all that it missed" {
   set_time_limit(120s)
   (least, most) = each((0, 60), (40, 80))
-  asked = question(each(12, 16, 20), each(12, 16, 18), 2, least, most)
+  asked = question_of(each(12, 16, 20), each(12, 16, 18), 2, least, most)
   expect expect_honest_stops(with_broken(asked, each(0..3))).has(:nothing)
 }
 
 test "with a stock and broken holes, the search still owns up to all that it missed" {
   set_time_limit(120s)
-  asked = question(each(12, 16), each(16, 18), 2, 0, 80)
+  asked = question_of(each(12, 16), each(16, 18), 2, 0, 80)
   seed = each(0..3)
   expect expect_honest_stops(with_broken(with_stock(asked, seed), seed)).has(:nothing)
 }
@@ -76,7 +76,7 @@ test "a hurried search of a large wheel still lists sound patterns in order" (
 ) {
   (flange_holes, rim_holes) = (repeats * flange_sector, repeats * rim_sector)
   offset = 2 * flange_holes.gcd(rim_holes) * steps % (4 * rim_holes)
-  asked = Question { ..question(2 * flange_holes, rim_holes, 0, min(a, b), max(a, b)), offset }
+  asked = Question { ..question_of(2 * flange_holes, rim_holes, 0, min(a, b), max(a, b)), offset }
   listed = ranked(asked, ask(asked, 5, 100 * Int(allowed)))
   ranks = listed.map(((_, rank)) => rank)
   expect ranks.size <= 5 and ranks.is_sorted()
@@ -102,7 +102,7 @@ test "a little effort takes little time, whatever is asked" (
   set_time_limit(120s)
   (flange_holes, rim_holes) = (repeats * flange_sector, repeats * rim_sector)
   offset = 2 * flange_holes.gcd(rim_holes) * steps % (4 * rim_holes)
-  asked = Question { ..question(2 * flange_holes, rim_holes, 0, min(a, b), max(a, b)), offset }
+  asked = Question { ..question_of(2 * flange_holes, rim_holes, 0, min(a, b), max(a, b)), offset }
   limits = tasks.Limits { cpu: :total(3s) }
   expect tasks.isolated(
     limits,

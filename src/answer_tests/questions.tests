@@ -11,7 +11,7 @@ import ../turn { Turn }
 import ../wheel { Hole, Wheel }
 
 // The offset is in quarters of a flange's spacing.
-pub fn question(hub: Int, rim: Int, quarters: Int, least: Int, most: Int) -> Question {
+pub fn question_of(hub: Int, rim: Int, quarters: Int, least: Int, most: Int) -> Question {
   is_staggered = rim % 2 == 0 and each(false, true)
   Question {
     flange_holes: hub / 2,
