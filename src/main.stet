@@ -10,7 +10,7 @@ import ./pattern { Limits }
 import ./question { Question }
 import ./report
 import ./search
-import ./sizes { ByFlange, Erd, FlangeDistance, Sizes, cut_decimal_comma, fits_in_rim }
+import ./sizes { DistancesInRange, Erd, SizePair, Sizes, cut_decimal_comma, fits_in_rim }
 import ./stock { BadLine, Stock, Tolerance }
 import ./supply { Supply }
 import ./turn { Turn }
@@ -41,15 +41,15 @@ data Options {
   rim: RimHoles,  // holes in the rim, without the valve's
   // how far the right flange's holes are clockwise from the left's (default: halfway)
   offset: Offset?,
-  staggered: Bool,                   // the rim's holes are drilled toward each flange in turn
-  broken: List<HoleList>,            // rim holes that can't take a spoke
-  min_angle: SpokeAngle,             // the smallest spoke angle to accept
-  max_angle: SpokeAngle,             // the largest spoke angle to accept
-  patterns: PatternCount = 3,        // the most patterns to print
-  erd: Erd?,                         // the effective rim diameter (100 to 1000)
-  flange_diameter: ByFlange?,        // through the holes' centres (10 up to the ERD less 50)
-  flange_distance: FlangeDistance?,  // from the rim's centre line (0 to 200)
-  stock: Text?,                      // the spokes on the shelf, all in one file
+  staggered: Bool,                     // the rim's holes are drilled toward each flange in turn
+  broken: List<HoleList>,              // rim holes that can't take a spoke
+  min_angle: SpokeAngle,               // the smallest spoke angle to accept
+  max_angle: SpokeAngle,               // the largest spoke angle to accept
+  patterns: PatternCount = 3,          // the most patterns to print
+  erd: Erd?,                           // the effective rim diameter (100 to 1000)
+  flange_diameter: SizePair?,          // through the holes' centres (10 up to the ERD less 50)
+  flange_distance: DistancesInRange?,  // from the rim's centre line (0 to 200)
+  stock: Text?,                        // the spokes on the shelf, all in one file
   // how far a stock length may be from a group's (0 to 5) (1 by default)
   tolerance: Tolerance?,
 }
@@ -83,7 +83,7 @@ fn is_within_spacing(offset: Offset?, hub: HubHoles) -> Bool {
   i128(given.numerator) * (hub / 2) < given.denominator
 }
 
-fn is_within_rim(diameter: ByFlange?, erd: Erd?) -> Bool {
+fn is_within_rim(diameter: SizePair?, erd: Erd?) -> Bool {
   fits_in_rim(diameter else return true, erd else return true)
 }
 

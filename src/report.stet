@@ -72,7 +72,7 @@ fn question_lines(wheel: Wheel, limits: Limits) -> Text {
   broken: Text = if wheel.broken.is_empty() {
     ""
   } else {
-    "\nBroken holes:     {tables.hole_list(wheel.broken.sorted())}"
+    "\nBroken holes:     {tables.format_holes(wheel.broken.sorted())}"
   }
 
   """
@@ -89,7 +89,7 @@ fn size_lines(sizes: Sizes) -> Text {
   """
     ERD:              {sizes.erd} mm
     Flange diameter:  {sizes.flange_diameter.describe()}
-    Flange distance:  {sizes.flange_distance.by_flange.describe()}
+    Flange distance:  {sizes.flange_distance.pair.describe()}
 
     """
 }

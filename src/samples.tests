@@ -4,7 +4,7 @@ import ./millimetres { Millimetres }
 import ./pattern { Limits }
 import ./question { Findings, Found, Question }
 import ./search { usual_effort }
-import ./sizes { ByFlange, Distance, Sizes }
+import ./sizes { SizePair, Sizes, UnambiguousPair }
 import ./stock { Stock }
 import ./supply { Supply }
 import ./turn { Turn }
@@ -26,8 +26,8 @@ pub fn crossed() -> Limits { degrees(40, 80) }
 pub fn sizes_of(erd: Int, diameter: Str, distance: Str) -> Sizes {
   Sizes {
     erd: Millimetres { tenths: 10 * erd },
-    flange_diameter: ByFlange.read(diameter) else panic("that's a diameter"),
-    flange_distance: Distance.read(distance) else panic("that's a distance"),
+    flange_diameter: SizePair.read(diameter) else panic("that's a diameter"),
+    flange_distance: UnambiguousPair.read(distance) else panic("that's a distance"),
   }
 }
 

@@ -9,56 +9,57 @@ import ./wheel { Flange }
 const hole_allowance = 1.2
 
 // A size for each flange.
-pub data ByFlange { left: Millimetres, right: Millimetres }
+pub data SizePair { left: Millimetres, right: Millimetres }
 
-pub fn ByFlange.on(self, flange: Flange) -> Millimetres {
+pub fn SizePair.on(self, flange: Flange) -> Millimetres {
   match flange {
     :left => @left
     :right => @right
   }
 }
 
-pub fn ByFlange.describe(self) -> Text { "left {@left} mm, right {@right} mm" }
+pub fn SizePair.describe(self) -> Text { "left {@left} mm, right {@right} mm" }
 
-pub ByFlange is Shown {
+pub SizePair is Shown {
   fn text(self) -> Text { "{@left},{@right}" }
 }
 
-const by_flange_form =
+const pair_form =
   "must be one size or LEFT,RIGHT, in millimetres with one decimal at most (44.5 or 44.5mm,90mm)"
 
-pub ByFlange is FromText {
-  misfit = by_flange_form
+pub SizePair is FromText {
+  misfit = pair_form
 
-  fn read(text: Str) -> ByFlange? {
+  fn read(text: Str) -> SizePair? {
     (left, right) = text.cut(',')
-    ByFlange { left: try Millimetres.read(left), right: try Millimetres.read(right else left) }
+    SizePair { left: try Millimetres.read(left), right: try Millimetres.read(right else left) }
   }
 }
 
 pub type Erd = Millimetres where 1000 <= it.tenths <= 10_000, "must be from 100 to 1000 mm"
 
-// Only `read` makes one, so its claims cover every distance that's given. A diameter needs no such
-// care, since one digit is too small for a flange.
-pub type Distance { pub readonly by_flange: ByFlange }
+// A pair that wasn't written like one size with a decimal comma. Only `read` makes one, so its
+// claims cover every flange distance that's given. A diameter needs no such care, since one digit
+// is too small for a flange.
+pub type UnambiguousPair { pub readonly pair: SizePair }
 
-pub Distance is Shown {
-  fn text(self) -> Text { "{@by_flange.left}mm,{@by_flange.right}mm" }
+pub UnambiguousPair is Shown {
+  fn text(self) -> Text { "{@pair.left}mm,{@pair.right}mm" }
 }
 
-pub Distance is FromText {
-  misfit = by_flange_form
+pub UnambiguousPair is FromText {
+  misfit = pair_form
 
-  fn read(text: Str) -> Distance? {
+  fn read(text: Str) -> UnambiguousPair? {
     // What could be one number is never read as two, and nothing else is refused for that.
     claim if could_be_one_number(text.trim_suffix("mm")) {
       result is none
     } else {
-      result?.by_flange == ByFlange.read(text)
+      result?.pair == SizePair.read(text)
     }
 
     if cut_decimal_comma(text) is not none { return none }
-    Distance { by_flange: try ByFlange.read(text) }
+    UnambiguousPair { pair: try SizePair.read(text) }
   }
 }
 
@@ -83,15 +84,14 @@ spec fn could_be_one_number(text: [u8]) -> Bool {
   }
 }
 
-pub type FlangeDistance = Distance
-  where it.by_flange.left.tenths <= 2000 and it.by_flange.right.tenths <= 2000,
-    "must be from 0 to 200 mm"
+pub type DistancesInRange = UnambiguousPair
+  where it.pair.left.tenths <= 2000 and it.pair.right.tenths <= 2000, "must be from 0 to 200 mm"
 
-pub data Sizes { erd: Erd, flange_diameter: ByFlange, flange_distance: FlangeDistance }
+pub data Sizes { erd: Erd, flange_diameter: SizePair, flange_distance: DistancesInRange }
   where fits_in_rim(flange_diameter, erd)
 
 // Whether each diameter is from 10 mm up to the ERD less 50.
-pub fn fits_in_rim(diameter: ByFlange, erd: Erd) -> Bool {
+pub fn fits_in_rim(diameter: SizePair, erd: Erd) -> Bool {
   100 <= diameter.left.tenths <= erd.tenths - 500
     and 100 <= diameter.right.tenths <= erd.tenths - 500
 }
@@ -100,7 +100,7 @@ pub fn fits_in_rim(diameter: ByFlange, erd: Erd) -> Bool {
 pub fn Sizes.spoke_length(self, flange: Flange, angle: Turn) -> Millimetres {
   rim = F64(@erd.tenths) / 20.0
   hub = F64(@flange_diameter.on(flange).tenths) / 20.0
-  distance = F64(@flange_distance.by_flange.on(flange).tenths) / 10.0
+  distance = F64(@flange_distance.pair.on(flange).tenths) / 10.0
   cosine = (tau * F64(angle.numerator) / F64(angle.denominator)).cos()
   between_holes = (rim * rim + hub * hub + distance * distance - 2.0 * rim * hub * cosine).sqrt()
   tenths = (10.0 * (between_holes - hole_allowance)).round().to_int()

@@ -1,15 +1,15 @@
 import ./samples { sizes_of }
 
-fn both(text: Str) -> ByFlange { ByFlange.read(text) else panic("that's a size") }
+fn both(text: Str) -> SizePair { SizePair.read(text) else panic("that's a size") }
 
 test "one size is for both flanges, and two are the left's and the right's" {
   expect both("28.6mm").describe() == "left 28.6 mm, right 28.6 mm"
   expect both("44.5mm,90").describe() == "left 44.5 mm, right 90 mm"
-  expect ByFlange.read(each("", ",", "30,", ",20", "30,20,10", "30, 20", "30,20.55")) is none
+  expect SizePair.read(each("", ",", "30,", ",20", "30,20,10", "30, 20", "30,20.55")) is none
 }
 
-test "a distance is read back as it was written" (distance: Distance) {
-  expect Distance.read("{distance}") == distance
+test "a distance is read back as it was written" (distance: UnambiguousPair) {
+  expect UnambiguousPair.read("{distance}") == distance
 }
 
 test "each flange's spokes have the length for its own sizes" {

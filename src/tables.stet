@@ -106,7 +106,7 @@ pub fn group_table(
     ]
     if sizes is some(given) { row.push(given.spoke_length(group.flange, angle).to_fixed()) }
     if stock_lengths is some(lengths) { row.push("{lengths[at]}") }
-    row.push(hole_list(group.spokes.map(spoke => spoke.rim_hole)))
+    row.push(format_holes(group.spokes.map(spoke => spoke.rim_hole)))
     rows.push(row)
   }
 
@@ -224,7 +224,7 @@ pub fn empty_hub_holes(pattern: Pattern, flange: Flange) -> Text {
     }
   }
 
-  if empty.is_empty() { "none" } else { hole_list(empty) }
+  if empty.is_empty() { "none" } else { format_holes(empty) }
 }
 
-pub fn hole_list(holes: [Int]) -> Text { holes.map(hole => "{hole + 1}").join(" ") }
+pub fn format_holes(holes: [Int]) -> Text { holes.map(hole => "{hole + 1}").join(" ") }
