@@ -3,8 +3,8 @@ import cli
 import io
 import system
 import ./answer { find }
+import ./command_line { uses_of }
 import ./hole_list { HoleList, list_form }
-import ./millimetres { Millimetres }
 import ./offset { Offset, expected_form }
 import ./pattern { Limits }
 import ./question { Question }
@@ -110,23 +110,14 @@ fn Options.sizes(self) -> Sizes? {
 
 // Reads the stock file, if one was given.
 fn Options.supply(self, arguments: [system.Setting]) -> Supply? {
-  name = try @stock
+  // Only an argument itself can be a path, and `cli.parse` returns a copy. `cli.read` would keep
+  // it, but can print, which only `print` may do.
+  given = try uses_of("--stock", arguments).first()
   sizes = @sizes() else panic("--stock is refused without the sizes")
 
   // A comment may be in any encoding, and a stray byte elsewhere makes a bad line.
-  text = io.read(stock_path(name, arguments), max_bytes: stock.max_file_bytes).utf8_lossy()
-  Supply { sizes, stock: Stock(text, @tolerance else Millimetres { tenths: 10 }) }
-}
-
-// Only an argument itself can be a path, and `cli.parse` returns a copy. `cli.read` would keep it,
-// but can print, which only `print` may do.
-fn stock_path(name: Str, arguments: [system.Setting]) -> Path {
-  for argument in arguments {
-    if argument[..] == name { return "{argument}" }
-    if argument.after_prefix("--stock=") is some(value) and value[..] == name { return "{value}" }
-  }
-
-  panic("the stock's name came from an argument")
+  text = io.read("{given.value}", max_bytes: stock.max_file_bytes).utf8_lossy()
+  Supply { sizes, stock: Stock(text, @tolerance else stock.default_tolerance) }
 }
 
 fn Options.wheel(self) -> Wheel {
@@ -188,42 +179,36 @@ fn print(text: Str) -> u8 {
   0
 }
 
-// Whether the word gives this option, with its value joined to it or not.
-fn is_option(word: Str, option: Str) -> Bool { word == option or word.starts_with("{option}=") }
-
 // Whether a word that `is_stray` follows the option's value, as in `--offset 25 mm`.
-fn has_loose_word(words: [Str], option: Str, is_stray: fn(Str) -> Bool) -> Bool {
-  for at, word in words {
-    if not is_option(word, option) { continue }
-    after_value = words.get(if word == option { at + 2 } else { at + 1 })
-    if after_value is some(next) and is_stray(next) { return true }
-  }
-
-  false
+fn has_loose_word(arguments: [system.Setting], option: Literal, is_stray: fn(Str) -> Bool) -> Bool {
+  uses_of(option, arguments)
+    .any(use => arguments.get(use.position + 1) is some(next) and is_stray(next))
 }
 
 // If the mistake is a flange distance that could be one size or two, says how to write each.
-fn decimal_comma_advice(stop: cli.Error, words: [Str]) -> Text? {
+fn decimal_comma_advice(stop: cli.Error, arguments: [system.Setting]) -> Text? {
   if stop.reason is not :invalid or stop.name.unquoted() != "--flange-distance" { return none }
-  given = words[try stop.position].trim_prefix("--flange-distance=")
-  (whole, decimal) = try cut_decimal_comma(given)
+  distances = uses_of("--flange-distance", arguments)
+  given = try distances.first_where(use => use.position == stop.position)
+  (whole, decimal) = try cut_decimal_comma(given.value)
   "write {whole}.{decimal} for both flanges, or {whole}mm,{decimal}mm for left and right"
 }
 
 // Answers a command line that asks for help or has a mistake, and returns the exit code.
-fn explain(stop: cli.Error, words: [Str]) -> u8 {
+fn explain(stop: cli.Error, arguments: [system.Setting]) -> u8 {
   if stop.reason is :help { return print(stop.help.map(line => "{line}\n").join("")) }
 
   has_operand = stop.reason is :no_operands
   mistake: LogLine = if has_operand
-      and has_loose_word(words, "--offset", word => word is "mm" | "deg") {
+      and has_loose_word(arguments, "--offset", word => word is "mm" | "deg") {
     "--offset {system.unquoted_line(expected_form)}"
-  } else if has_operand and has_loose_word(words, "--broken", word => not word.starts_with("--")) {
+  } else if has_operand
+      and has_loose_word(arguments, "--broken", word => not word.starts_with("--")) {
     "--broken {system.unquoted_line(list_form)}"
   } else if stop.reason is :invalid and stop.name.unquoted() == "--patterns" {
     // A message on the type would be left out for a number that is too large for an Int.
     "--patterns: must be at least 1 and at most 100"
-  } else if decimal_comma_advice(stop, words) is some(advice) {
+  } else if decimal_comma_advice(stop, arguments) is some(advice) {
     "--flange-distance could be one size or two: {system.unquoted_line(advice)}"
   } else {
     stop.text()
@@ -237,11 +222,11 @@ fn refuse(mistake: LogLine) -> u8 { io.report(2, "lace: {mistake} (see --help)")
 pub fn main() -> u8 {
   arguments = Env.args()
   words = arguments.map(argument => argument[..])
-  options = cli.parse<Options>("lace", words) catch e { return explain(e, words) }
+  options = cli.parse<Options>("lace", words) catch e { return explain(e, arguments) }
 
   // The parser keeps only the last one. A List would keep them all, but the help would then say
   // that the option can be repeated.
-  if words.count(word => is_option(word, "--stock")) > 1 {
+  if uses_of("--stock", arguments).size > 1 {
     return refuse("--stock can be given only once: put all the stock in one file")
   }
 
@@ -252,10 +237,12 @@ pub fn main() -> u8 {
 
   supply = options.supply(arguments) catch e {
     return match e {
-      io.Error { reason: :too_large, .. } => refuse("--stock: the file is over 100,000 bytes")
+      io.Error { reason: :too_large, .. } => refuse(
+        "--stock: the file is over {system.unquoted_line(stock.max_file_bytes.with_commas())} bytes"
+      )
       io.Error(unreadable) => refuse("--stock: {unreadable}")
       BadLine { number } => refuse(
-        "--stock: line {number} must be a length (1 to 1000 mm, with one decimal at most), blanks, and a count (0 to 100000)"
+        "--stock: line {number} must be a length ({stock.shortest} to {stock.longest} mm, with one decimal at most), blanks, and a count (0 to {stock.max_count})"
       )
     }
   }

@@ -3,7 +3,14 @@ import ./millimetres { Millimetres }
 
 pub const max_file_bytes = 100_000
 
+// These limits are on each line of the file.
+pub const shortest = Millimetres { tenths: 10 }
+pub const longest = Millimetres { tenths: 10_000 }
+pub const max_count = 100_000
+
 pub type Tolerance = Millimetres where it.tenths <= 50, "must be from 0 to 5 mm"
+
+pub const default_tolerance = Millimetres { tenths: 10 }
 
 // All the spokes of one length.
 pub data Bin { length: Millimetres, count: Int }
@@ -33,7 +40,8 @@ fn read_bin(line: Str) -> Bin? {
   [size, digits] = line.words().list() else return none
   length = try Millimetres.read(size)
   count = try digits.parse_digits(10)
-  if 10 <= length.tenths <= 10_000 and count <= 100_000 { Bin { length, count } } else { none }
+  is_in_range = shortest.tenths <= length.tenths <= longest.tenths and count <= max_count
+  if is_in_range { Bin { length, count } } else { none }
 }
 
 // The bins that serve a length are those from the first of these positions up to the second.

@@ -101,12 +101,15 @@ test "a stock file that's missing, too large or has a bad line is refused" with 
     arguments = "{one_angle} {measured} --stock stock.txt"
     expect_refusal(arguments, "no such file")
     write_file("stock.txt", "# bin 1\n247 12\n248 twelve\n")
-    expect_refusal(arguments, "line 3 ")
+    expect_refusal(
+      arguments,
+      "--stock: line 3 must be a length (1 to 1000 mm, with one decimal at most), blanks, and a count (0 to 100000)",
+    )
     write_file("stock.txt", concat(["# ", [u8(0xe9)], "\n249 24", [u8(0xe9)]]))
     expect_refusal(arguments, "line 2 ")
     write_file("stock.txt", "249 24\n".pad_end(100_000, '#'))
     expect run_command(arguments).exit_code == 0
     write_file("stock.txt", "249 24\n".pad_end(100_001, '#'))
-    expect_refusal(arguments, "100,000 bytes")
+    expect_refusal(arguments, "--stock: the file is over 100,000 bytes")
   })
 }
