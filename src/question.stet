@@ -4,6 +4,9 @@ import ./score { Score }
 import ./shortlist { may_follow }
 import ./wheel { Wheel }
 
+// Nobody compares more patterns than this, and a longer list can take minutes and gigabytes.
+pub const max_patterns = 100
+
 // `wanted` is the most patterns to list.
 pub data Question { wheel: Wheel, limits: Limits, wanted: Int }
 
