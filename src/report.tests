@@ -54,7 +54,7 @@ fn stock_answer(
   }
 }
 
-test "nor does it say that a stock builds nothing, or that no pattern at all has more spokes" {
+test "an early stop never says that a stock builds nothing, or that no pattern has more spokes" {
   expect stock_answer([], :more_spokes, 32, :nothing)
     == "the search stopped early, before it had found a pattern for this stock. Without --stock, this wheel takes 32 spokes. Narrower angle limits may find more."
 
