@@ -47,8 +47,8 @@ None.
 - A stock or broken holes that rule out nothing on the list change none of its lacings. For broken
   holes, that's only if the search without them didn't stop early. If the two would keep different
   lacings that tie, the list without `--broken` is the one that's kept.
-- If there's no pattern even without the stock, the message is the one without it. The same goes for
-  the broken holes.
+- If there's no pattern even without the stock, the message is the one without it. The message speaks
+  of the broken holes only if they may be the cause.
 
 ### Stopping early
 - A search does a few seconds' work at most for real parts, and about half a minute's for the largest.
